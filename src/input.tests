@@ -1,0 +1,52 @@
+fn document(members: Str) -> Text { `{"pipelines": [{"name": "shop", ` + members + `}]}` }
+
+fn jobs_of(members: Str) -> List<Job> { read_pipelines(document(members))[0].jobs }
+
+fn refusal(source: Str) -> Text {
+  _ = read_pipelines(source) catch e { return e.message }
+  "accepted"
+}
+
+fn refusal_of_jobs(jobs: Str) -> Text { refusal(document(`"jobs": [` + jobs + `]`)) }
+
+test "jobs and approvals are put after what they need" {
+  jobs = jobs_of(
+    `"jobs": [{"name": "deploy", "minutes": 5, "needs": ["ok", "ok"], "exclusive": ["live"]},`
+      + `{"name": "build", "minutes": 9}],`
+      + `"approvals": [{"name": "ok", "minutes": 30, "needs": ["build"]}]`
+  )
+
+  expect jobs == [
+    Job { name: "build", minutes: 9 },
+    Job { name: "ok", minutes: 30, is_approval: true, needs: [0] },
+    Job { name: "deploy", minutes: 5, needs: [1], environments: ["live"] },
+  ]
+}
+
+test "a graph that couldn't have run is refused" {
+  expect refusal_of_jobs(`{"name": "a", "minutes": 1, "needs": ["b"]}`)
+    == `pipeline "shop": "a" needs "b", which isn't a job or an approval`
+  expect refusal_of_jobs(`{"name": "a", "minutes": 1, "needs": ["a"]}`)
+    == `pipeline "shop": the dependencies form a cycle: "a" needs "a"`
+  expect refusal_of_jobs(
+    `{"name": "a", "minutes": 1, "needs": ["b"]}, {"name": "b", "minutes": 1, "needs": ["a"]}`
+  ) == `pipeline "shop": the dependencies form a cycle: "a" needs "b" needs "a"`
+}
+
+test "a name that's used twice is refused" {
+  expect refusal(
+    document(`"jobs": [{"name": "a", "minutes": 1}], "approvals": [{"name": "a", "minutes": 1}]`)
+  ) == `pipeline "shop": two jobs or approvals are named "a"`
+  expect refusal(`{"pipelines": [{"name": "a", "jobs": []}, {"name": "a", "jobs": []}]}`)
+    == `two pipelines are named "a"`
+}
+
+test "a field that's misspelled, missing or out of range is refused" {
+  expect refusal_of_jobs(`{"name": "a", "minutes": 1, "need": ["ok"]}`)
+    == `"pipelines[0].jobs[0]": line 1: need isn't allowed here. Did you mean needs?`
+  expect refusal_of_jobs(`{"name": "a"}`) == `"pipelines[0].jobs[0].minutes": is needed`
+  expect refusal_of_jobs(`{"name": "a", "minutes": -1}`).ends_with("must be 0 to 4294967295")
+  expect refusal_of_jobs(`{"name": "a", "minutes": 1.5}`).ends_with("must be a whole number")
+  expect refusal_of_jobs(`{"name": " ", "minutes": 1}`).ends_with("can't be blank")
+  expect refusal_of_jobs(`{"name": "a\nb", "minutes": 1}`).ends_with("have control characters")
+}
