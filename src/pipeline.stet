@@ -38,3 +38,22 @@ pub fn Pipeline.new(take name: Text, take jobs: List<Job>) -> Pipeline {
 
   Pipeline { name, jobs }
 }
+
+// Whether one job needs another, directly or through a chain of any length.
+pub spec fn depends_on(jobs: [Job], id: Int, other: Int) -> Bool {
+  decreases id
+
+  0 <= id < jobs.size and any need in jobs[id].needs {
+    need < id and (need == other or depends_on(jobs, need, other))
+  }
+}
+
+pub spec fn are_rivals(a: Job, b: Job) -> Bool {
+  any environment in a.environments { b.environments.has(environment) }
+}
+
+pub fn Job.shares_environment(self, other: Job) -> Bool {
+  claim result == are_rivals(self, other)
+
+  @environments.any(environment => other.environments.has(environment))
+}

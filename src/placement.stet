@@ -1,0 +1,79 @@
+// Assigns jobs to stages. An assignment, `stage_of`, lists each job's stage, counting from 0.
+import ./pipeline { Job, Pipeline, are_rivals, depends_on }
+
+pub spec fn follows_needs(jobs: [Job], stage_of: [Size]) -> Bool {
+  stage_of.size == jobs.size and every id, job in jobs {
+    every need in job.needs { need < id and stage_of[need] < stage_of[id] }
+  }
+}
+
+pub spec fn separates_rivals(jobs: [Job], stage_of: [Size]) -> Bool {
+  stage_of.size == jobs.size and every id, job in jobs {
+    every other in 0..id {
+      if are_rivals(job, jobs[other]) { stage_of[other] != stage_of[id] }
+    }
+  }
+}
+
+pub spec fn is_safe(jobs: [Job], stage_of: [Size]) -> Bool {
+  follows_needs(jobs, stage_of) and separates_rivals(jobs, stage_of)
+}
+
+// Puts each job in the first safe stage that isn't before the one wished for it. The result is safe
+// whatever the wishes are, so the code that chooses them needn't be trusted.
+pub fn place(pipeline: Pipeline, wishes: [Size]) -> List<Size> {
+  require wishes.size == pipeline.jobs.size
+  claim is_safe(pipeline.jobs, result)
+
+  var stage_of = List<Size>()
+  for id, job in pipeline.jobs {
+    invariant is_safe(pipeline.jobs[..id], stage_of)
+
+    stage_of.push(first_safe_stage(job, wishes[id], pipeline.jobs[..id], stage_of))
+  }
+
+  stage_of
+}
+
+pub fn place_earliest(pipeline: Pipeline) -> List<Size> {
+  claim is_safe(pipeline.jobs, result)
+
+  place(pipeline, List.filled(pipeline.jobs.size, 0))
+}
+
+fn first_safe_stage(job: Job, wish: Size, placed: [Job], stage_of: [Size]) -> Size {
+  require stage_of.size == placed.size
+  claim every need in job.needs { stage_of[need] < result }
+  claim every id, other in placed {
+    if are_rivals(job, other) { stage_of[id] != result }
+  }
+
+  var taken = Set<Size>()
+  for id, other in placed {
+    invariant every seen in 0..id {
+      if are_rivals(job, placed[seen]) { taken.has(stage_of[seen]) }
+    }
+
+    if job.shares_environment(other) { taken.add(stage_of[id]) }
+  }
+
+  var stage = wish
+  for need in job.needs { stage = max(stage, stage_of[need] + 1) }
+  while taken.has(stage) { stage += 1 }
+  stage
+}
+
+// An approval guards all that depends on it, however indirectly, so this is why none is escaped.
+pub proof fn dependencies_come_first(jobs: [Job], stage_of: [Size], id: Int, other: Int) {
+  require follows_needs(jobs, stage_of)
+  claim if depends_on(jobs, id, other) { 0 <= other < id and stage_of[other] < stage_of[id] }
+  decreases id
+
+  if 0 <= id < jobs.size {
+    prove every need in jobs[id].needs {
+      if depends_on(jobs, need, other) { 0 <= other < need and stage_of[other] < stage_of[need] }
+    } by {
+      dependencies_come_first(jobs, stage_of, need, other)
+    }
+  }
+}

@@ -1,0 +1,30 @@
+// Pipelines for the other modules' tests.
+import random
+import ./pipeline { Job, Minutes, Pipeline }
+
+// Has few durations and environments, so that ties and clashes are common.
+pub fn random_pipeline(seed: u64, job_count: Size) -> Pipeline {
+  var rng = random.new(seed), jobs = List<Job>()
+  durations: List<Minutes> = [0, 1, 2, 3, 5, 8, 13, 30]
+  for id in 0..job_count {
+    var job = Job {
+      name: "job{id}",
+      minutes: durations[rng.below(durations.size)],
+      is_approval: rng.chance(0.15),
+    }
+
+    for earlier in 0..id {
+      if rng.below(2 * id + 4) < 3 { job.needs.push(earlier) }
+    }
+
+    if not job.is_approval {
+      for environment in ["staging", "live"] {
+        if rng.chance(0.2) { job.environments.push(environment) }
+      }
+    }
+
+    jobs.push(job)
+  }
+
+  Pipeline("random", jobs)
+}
