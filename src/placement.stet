@@ -41,6 +41,12 @@ pub fn place_earliest(pipeline: Pipeline) -> List<Size> {
   place(pipeline, List.filled(pipeline.jobs.size, 0))
 }
 
+pub fn stage_count(stage_of: [Size]) -> Size {
+  claim every stage in stage_of { stage < result }
+
+  if stage_of.max() is some(last) { last + 1 } else { 0 }
+}
+
 fn first_safe_stage(job: Job, wish: Size, placed: [Job], stage_of: [Size]) -> Size {
   require stage_of.size == placed.size
   claim every need in job.needs { stage_of[need] < result }
