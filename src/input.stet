@@ -12,7 +12,14 @@ data Document { pipelines: List<PipelineEntry> }
 data PipelineEntry { name: Name, jobs: List<JobEntry>, approvals: List<ApprovalEntry> = [] }
 data ApprovalEntry { name: Name, minutes: Minutes, needs: List<Name> = [] }
 
-data JobEntry { name: Name, minutes: Minutes, needs: List<Name> = [], exclusive: List<Name> = [] }
+data JobEntry {
+  name: Name,
+  minutes: Minutes,
+  needs: List<Name> = [],
+  exclusive: List<Name> = [],
+  produces: List<Name> = [],
+  files_from: List<Name>?,  // If this is left out, it's the same as `needs`.
+}
 
 Document is Json
 
@@ -42,6 +49,7 @@ fn first_repeated(names: [Name]) -> Text? {
 
 // Puts the jobs and approvals in dependency order, and turns the names that link them into ids.
 fn PipelineEntry.resolve(self) -> Pipeline {
+  check_producers_exist(@jobs)
   approval_names = Set.of(@approvals.map(approval => approval.name))
   entries = in_dependency_order(@jobs + @approvals.map(approval => approval.as_job()))
 
@@ -52,15 +60,35 @@ fn PipelineEntry.resolve(self) -> Pipeline {
     name: entry.name,
     minutes: entry.minutes,
     is_approval: approval_names.has(entry.name),
-    needs: distinct(entry.needs).map(need => ids.get(need) else panic("the needs were checked")),
+    needs: to_ids(entry.needs, ids),
     environments: distinct(entry.exclusive),
+    produces: distinct(entry.produces),
+    files_from: to_ids(entry.files_from else entry.needs, ids),
   })
 
-  Pipeline(@name, jobs)
+  Pipeline(@name, jobs) catch e {
+    fail Invalid {
+      message: "\"{e.job}\" takes files from \"{e.producer}\", but doesn't depend on it",
+    }
+  }
+}
+
+fn check_producers_exist(jobs: [JobEntry]) {
+  names = Set.of(jobs.map(job => job.name))
+  for job in jobs {
+    producers = job.files_from else continue
+    if producers.first_where(producer => not names.has(producer)) is some(unknown) {
+      fail Invalid { message: "\"{job.name}\" takes files from \"{unknown}\", which isn't a job" }
+    }
+  }
+}
+
+fn to_ids(names: [Name], ids: Map<Text, Size>) -> List<Size> {
+  distinct(names).map(name => ids.get(name) else panic("unknown names were refused"))
 }
 
 fn ApprovalEntry.as_job(self) -> JobEntry {
-  JobEntry { name: @name, minutes: @minutes, needs: @needs }
+  JobEntry { name: @name, minutes: @minutes, needs: @needs, files_from: List<Name>() }
 }
 
 fn distinct(names: [Name]) -> List<Text> {

@@ -19,7 +19,7 @@ test "jobs and approvals are put after what they need" {
   expect jobs == [
     Job { name: "build", minutes: 9 },
     Job { name: "ok", minutes: 30, is_approval: true, needs: [0] },
-    Job { name: "deploy", minutes: 5, needs: [1], environments: ["live"] },
+    Job { name: "deploy", minutes: 5, needs: [1], environments: ["live"], files_from: [1] },
   ]
 }
 
@@ -49,4 +49,34 @@ test "a field that's misspelled, missing or out of range is refused" {
   expect refusal_of_jobs(`{"name": "a", "minutes": 1.5}`).ends_with("must be a whole number")
   expect refusal_of_jobs(`{"name": " ", "minutes": 1}`).ends_with("can't be blank")
   expect refusal_of_jobs(`{"name": "a\nb", "minutes": 1}`).ends_with("have control characters")
+}
+
+test "a job takes files from what it needs, unless it names its producers" {
+  jobs = jobs_of(
+    `"jobs": [{"name": "build", "minutes": 1, "produces": ["app", "app"]},`
+      + `{"name": "test", "minutes": 1, "needs": ["build"]},`
+      + `{"name": "deploy", "minutes": 1, "needs": ["test"], "files_from": ["build"]},`
+      + `{"name": "notify", "minutes": 1, "needs": ["build"], "files_from": []}]`
+  )
+
+  expect jobs[0].produces == ["app"]
+  expect jobs[1].files_from == [0]
+  expect jobs[2].files_from == [0]
+  expect jobs[3].files_from.is_empty()
+}
+
+test "files can only come from a job that's sure to have finished" {
+  expect refusal_of_jobs(`{"name": "a", "minutes": 1, "files_from": ["b"]}`)
+    == `pipeline "shop": "a" takes files from "b", which isn't a job`
+  expect refusal_of_jobs(`{"name": "a", "minutes": 1, "files_from": ["a"]}`)
+    == `pipeline "shop": "a" takes files from "a", but doesn't depend on it`
+  expect refusal_of_jobs(
+    `{"name": "b", "minutes": 1}, {"name": "a", "minutes": 1, "files_from": ["b"]}`
+  ) == `pipeline "shop": "a" takes files from "b", but doesn't depend on it`
+  expect refusal(
+    document(
+      `"jobs": [{"name": "a", "minutes": 1, "needs": ["ok"], "files_from": ["ok"]}],`
+        + `"approvals": [{"name": "ok", "minutes": 1}]`
+    )
+  ) == `pipeline "shop": "a" takes files from "ok", which isn't a job`
 }

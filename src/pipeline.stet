@@ -1,4 +1,5 @@
 // A pipeline as the old service runs it: a graph of jobs. A job's id is its position in the list.
+import bitset { BitSet }
 
 pub type Minutes = u32
 
@@ -9,11 +10,18 @@ pub data Job {
   is_approval: Bool = false,
   needs: List<Size> = [],
   environments: List<Text> = [],  // These are all exclusive.
+  produces: List<Text> = [],
+  files_from: List<Size> = [],  // It receives all that these jobs produce.
 }
 
-pub type Pipeline { pub readonly name: Text, pub readonly jobs: List<Job> }
+pub type Pipeline { pub readonly name: Text, pub readonly jobs: List<Job>, upstream: List<BitSet> }
   claim needs_come_first(@jobs)
   claim names_differ(@jobs)
+  claim files_come_from_upstream(@jobs)
+  claim @upstream.size == @jobs.size and lists_dependencies(@upstream, @jobs)
+
+// The job doesn't wait for this producer, so even the old service couldn't promise it the files.
+pub data UnrelatedProducer { job: Text, producer: Text }
 
 pub spec fn needs_come_first(jobs: [Job]) -> Bool {
   every id, job in jobs {
@@ -27,6 +35,12 @@ pub spec fn names_differ(jobs: [Job]) -> Bool {
   }
 }
 
+pub spec fn files_come_from_upstream(jobs: [Job]) -> Bool {
+  every id, job in jobs {
+    every producer in job.files_from { producer < id and depends_on(jobs, id, producer) }
+  }
+}
+
 pub fn Pipeline.new(take name: Text, take jobs: List<Job>) -> Pipeline {
   require every id, job in jobs {
     every need in job.needs { need < id }
@@ -36,7 +50,15 @@ pub fn Pipeline.new(take name: Text, take jobs: List<Job>) -> Pipeline {
     every other in 0..id { jobs[other].name != job.name }
   }
 
-  Pipeline { name, jobs }
+  upstream = find_upstream(jobs)
+  for id, job in jobs {
+    if job.files_from.first_where(other => other >= id or not upstream[id].has(other))
+        is some(other) {
+      fail UnrelatedProducer { job: job.name, producer: jobs[other].name }
+    }
+  }
+
+  Pipeline { name, jobs, upstream }
 }
 
 // Whether one job needs another, directly or through a chain of any length.
@@ -46,6 +68,37 @@ pub spec fn depends_on(jobs: [Job], id: Int, other: Int) -> Bool {
   0 <= id < jobs.size and any need in jobs[id].needs {
     need < id and (need == other or depends_on(jobs, need, other))
   }
+}
+
+spec fn lists_dependencies(upstream: [BitSet], jobs: [Job]) -> Bool {
+  every id, set in upstream {
+    every other: Int { set.has(other) == depends_on(jobs, id, other) }
+  }
+}
+
+fn find_upstream(jobs: [Job]) -> List<BitSet> {
+  proved require needs_come_first(jobs)
+  claim result.size == jobs.size and lists_dependencies(result, jobs)
+
+  var upstream = List<BitSet>()
+  for id, job in jobs {
+    invariant upstream.size == id and lists_dependencies(upstream, jobs)
+
+    var set = BitSet.new()
+    for at, need in job.needs {
+      invariant every other: Int {
+        set.has(other)
+          == any seen in job.needs[..at] { seen == other or depends_on(jobs, seen, other) }
+      }
+
+      set.add(need)
+      set.add_all(upstream[need])
+    }
+
+    upstream.push(set)
+  }
+
+  upstream
 }
 
 pub spec fn are_rivals(a: Job, b: Job) -> Bool {
