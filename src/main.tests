@@ -5,14 +5,16 @@ import server/scenarios {
 }
 
 const small = `{"pipelines": [{"name": "shop", "jobs": [`
-  + `{"name": "build", "minutes": 9},`
-  + `{"name": "deploy", "minutes": 5, "needs": ["ok"], "exclusive": ["live"]}],`
+  + `{"name": "build", "minutes": 9, "produces": ["app"]},`
+  + `{"name": "deploy", "minutes": 5, "needs": ["ok", "build"], "exclusive": ["live"]}],`
   + `"approvals": [{"name": "ok", "minutes": 30, "needs": ["build"]}]}]}`
 
 const small_in_stages = `{"pipelines":[{"name":"shop","stages":[`
-  + `{"jobs":[{"name":"build","minutes":9,"exclusive":[]}],"approvals":[]},`
-  + `{"jobs":[],"approvals":[{"name":"ok","minutes":30}]},`
-  + `{"jobs":[{"name":"deploy","minutes":5,"exclusive":["live"]}],"approvals":[]}]}]}`
+  + `{"jobs":[{"name":"build","minutes":9,"exclusive":[],"produces":["app"],"receives":[]}],`
+  + `"approvals":[],"carry":[]},`
+  + `{"jobs":[],"approvals":[{"name":"ok","minutes":30}],"carry":[{"name":"app","from":"build"}]},`
+  + `{"jobs":[{"name":"deploy","minutes":5,"exclusive":["live"],"produces":[],`
+  + `"receives":[{"name":"app","from":"build"}]}],"approvals":[],"carry":[]}]}]}`
 
 const empty = `{"pipelines": [{"name": "idle", "jobs": []}]}`
 

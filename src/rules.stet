@@ -1,7 +1,8 @@
 // The rules in NOTES.md, stated between the old jobs and the stages that are written. They find
 // jobs by name, as the new service does, and know nothing of how the stages were chosen.
 import ./pipeline { Job, depends_on }
-import ./staged { Stage }
+import ./staged { JobStep, Stage }
+import ./transfers { File, is_produced_by_any }
 
 // An approval only counts if it's still an approval.
 pub spec fn runs(stage: Stage, job: Job) -> Bool {
@@ -51,4 +52,47 @@ pub spec fn rivals_never_meet(jobs: [Job], stages: [Stage]) -> Bool {
       }
     }
   }
+}
+
+pub spec fn is_same_job(step: JobStep, job: Job, jobs: [Job]) -> Bool {
+  step.name == job.name
+    and step.minutes == job.minutes
+    and step.exclusive == job.environments
+    and step.produces == job.produces
+    and every file: File {
+      step.receives.has(file) == is_produced_by_any(file, jobs, job.files_from)
+    }
+}
+
+pub spec fn jobs_are_unchanged(jobs: [Job], stages: [Stage]) -> Bool {
+  every stage in stages {
+    every step in stage.jobs {
+      any job in jobs { not job.is_approval and is_same_job(step, job, jobs) }
+    }
+  }
+}
+
+pub spec fn reads(stage: Stage, file: File) -> Bool {
+  stage.carry.has(file) or any step in stage.jobs { step.receives.has(file) }
+}
+
+pub spec fn hands_on(stage: Stage, file: File) -> Bool {
+  stage.carry.has(file)
+    or any step in stage.jobs { step.name == file.from and step.produces.has(file.name) }
+}
+
+pub spec fn no_file_is_dropped(stages: [Stage]) -> Bool {
+  every at, stage in stages {
+    every file: File {
+      if reads(stage, file) { at > 0 and hands_on(stages[at - 1], file) }
+    }
+  }
+}
+
+pub spec fn all_hold(jobs: [Job], stages: [Stage]) -> Bool {
+  each_job_has_one_stage(jobs, stages)
+    and dependencies_run_earlier(jobs, stages)
+    and rivals_never_meet(jobs, stages)
+    and jobs_are_unchanged(jobs, stages)
+    and no_file_is_dropped(stages)
 }

@@ -21,6 +21,15 @@ pub fn random_pipeline(seed: u64, job_count: Size) -> Pipeline {
       for environment in ["staging", "live"] {
         if rng.chance(0.2) { job.environments.push(environment) }
       }
+
+      for file in ["app", "log"] {
+        if rng.chance(0.5) { job.produces.push(file) }
+      }
+
+      for need in job.needs {
+        if rng.chance(0.7) { job.files_from.push_unique(need) }
+        if rng.choice(jobs[need].needs) is some(indirect) { job.files_from.push_unique(indirect) }
+      }
     }
 
     jobs.push(job)

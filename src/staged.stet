@@ -1,12 +1,23 @@
 // A pipeline as the new service runs it: each stage finishes before the next begins.
+part proofs/staged
+
 import json { Json }
-import ./pipeline { Job, Minutes, Pipeline, depends_on }
+import ./pipeline { Job, Minutes, Pipeline, depends_on, files_come_from_upstream, names_differ }
 import ./placement { dependencies_come_first, is_safe, stage_count }
-import ./rules { runs }
+import ./rules { hands_on, is_same_job, reads, runs }
+import ./transfers { File, files_of, is_produced_by, is_received_after, producers_to_carry }
 
 pub data StagedPipeline { name: Text, stages: List<Stage> }
-pub data Stage { jobs: List<JobStep>, approvals: List<ApprovalStep> }
-pub data JobStep { name: Text, minutes: Minutes, exclusive: List<Text> }
+pub data Stage { jobs: List<JobStep>, approvals: List<ApprovalStep>, carry: List<File> }
+
+pub data JobStep {
+  name: Text,
+  minutes: Minutes,
+  exclusive: List<Text>,
+  produces: List<Text>,
+  receives: List<File>,
+}
+
 pub data ApprovalStep { name: Text, minutes: Minutes }
 
 data Document { pipelines: List<StagedPipeline> }
@@ -22,12 +33,14 @@ pub fn build(pipeline: Pipeline, stage_of: [Size]) -> StagedPipeline {
   claim rules.each_job_has_one_stage(pipeline.jobs, result.stages)
   claim rules.dependencies_run_earlier(pipeline.jobs, result.stages)
   claim rules.rivals_never_meet(pipeline.jobs, result.stages)
+  claim rules.jobs_are_unchanged(pipeline.jobs, result.stages)
+  claim rules.no_file_is_dropped(result.stages)
 
   jobs = pipeline.jobs
   var stages = List<Stage>()
   for at in 0..stage_count(stage_of) {
     invariant stages.size == at
-    invariant every built, stage in stages { has_its_jobs(stage, built, jobs, stage_of) }
+    invariant every built, stage in stages { is_built(stage, built, jobs, stage_of) }
 
     stages.push(build_stage(pipeline, stage_of, at))
   }
@@ -41,20 +54,29 @@ pub fn build(pipeline: Pipeline, stage_of: [Size]) -> StagedPipeline {
     dependencies_come_first(jobs, stage_of, id, other)
   }
 
-  StagedPipeline { name: pipeline.name, stages }
-}
+  prove every at in 0..stages.size {
+    every file: File {
+      if reads(stages[at], file) { at > 0 and hands_on(stages[at - 1], file) }
+    }
+  } by {
+    what_is_read_is_due(stages[at], at, jobs, stage_of, file)
+    if at > 0 {
+      what_is_due_is_handed_on(stages[at - 1], at - 1, jobs, stage_of, file)
+    }
+  }
 
-spec fn has_its_jobs(stage: Stage, at: Int, jobs: [Job], stage_of: [Size]) -> Bool {
-  stage_of.size == jobs.size and every id, job in jobs { runs(stage, job) == (stage_of[id] == at) }
+  StagedPipeline { name: pipeline.name, stages }
 }
 
 fn build_stage(pipeline: Pipeline, stage_of: [Size], at: Size) -> Stage {
   require stage_of.size == pipeline.jobs.size
-  claim has_its_jobs(result, at, pipeline.jobs, stage_of)
+  claim is_built(result, at, pipeline.jobs, stage_of)
 
-  var stage = Stage { jobs: [], approvals: [] }
-  for id, job in pipeline.jobs {
-    invariant every other, other_job in pipeline.jobs {
+  jobs = pipeline.jobs
+  var stage = Stage { jobs: [], approvals: [], carry: [] }
+  for id, job in jobs {
+    invariant has_same_jobs(stage, jobs)
+    invariant every other, other_job in jobs {
       runs(stage, other_job) == (other < id and stage_of[other] == at)
     }
 
@@ -62,9 +84,22 @@ fn build_stage(pipeline: Pipeline, stage_of: [Size], at: Size) -> Stage {
     if job.is_approval {
       stage.approvals.push(ApprovalStep { name: job.name, minutes: job.minutes })
     } else {
-      stage.jobs.push(JobStep { name: job.name, minutes: job.minutes, exclusive: job.environments })
+      stage.jobs.push(job_step(job, jobs))
     }
   }
 
+  stage.carry = files_of(jobs, producers_to_carry(jobs, stage_of, at))
   stage
+}
+
+fn job_step(job: Job, jobs: [Job]) -> JobStep {
+  claim is_same_job(result, job, jobs)
+
+  JobStep {
+    name: job.name,
+    minutes: job.minutes,
+    exclusive: job.environments,
+    produces: job.produces,
+    receives: files_of(jobs, job.files_from),
+  }
 }
