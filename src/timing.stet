@@ -1,0 +1,67 @@
+// When each job typically starts, in the old service and in the new one. Times are minutes from the
+// start of the pipeline, and both services are taken to have enough runners.
+import ./pipeline { Job, Pipeline }
+import ./placement { stage_count }
+
+pub data Timeline { starts: List<Int>, total: Int }
+
+// In the old service, a job starts once its needs have finished and its environments are free.
+pub fn in_graph(pipeline: Pipeline) -> Timeline {
+  jobs = pipeline.jobs
+  var starts = List.filled(jobs.size, 0), total = 0
+  var ends = List<Int?>.filled(jobs.size, none), free_at = Map<Text, Int>()
+  while next_turn(jobs, ends, free_at) is some(turn) {
+    end = turn.start + jobs[turn.id].minutes
+    starts[turn.id] = turn.start
+    ends[turn.id] = end
+    total = max(total, end)
+    for environment in jobs[turn.id].environments { free_at[environment] = end }
+  }
+
+  Timeline { starts, total }
+}
+
+// The order of these fields gives a free environment to the job that has been ready longest.
+data Turn { start: Int, ready: Int, id: Size }
+
+Turn is Ordered
+
+fn next_turn(jobs: [Job], ends: [Int?], free_at: Map<Text, Int>) -> Turn? {
+  var turns = List<Turn>()
+  for id, job in jobs {
+    if ends[id] is not none { continue }
+    ready = ready_at(job, ends) else continue
+    var start = ready
+    for environment in job.environments {
+      if free_at.get(environment) is some(free) { start = max(start, free) }
+    }
+
+    turns.push(Turn { start, ready, id })
+  }
+
+  turns.min()
+}
+
+// Returns none if one of the job's needs hasn't started.
+fn ready_at(job: Job, ends: [Int?]) -> Int? {
+  var ready = 0
+  for need in job.needs { ready = max(ready, try ends[need]) }
+  ready
+}
+
+// A stage lasts as long as its longest job.
+pub fn stage_minutes(jobs: [Job], stage_of: [Size]) -> List<Int> {
+  var minutes = List.filled(stage_count(stage_of), 0)
+  for id, stage in stage_of { minutes[stage] = max(minutes[stage], Int(jobs[id].minutes)) }
+  minutes
+}
+
+pub fn in_stages(jobs: [Job], stage_of: [Size]) -> Timeline {
+  var stage_starts = List<Int>(), total = 0
+  for minutes in stage_minutes(jobs, stage_of) {
+    stage_starts.push(total)
+    total += minutes
+  }
+
+  Timeline { starts: stage_of.map(stage => stage_starts[stage]), total }
+}

@@ -1,0 +1,73 @@
+import ./placement { place_earliest }
+import ./samples { random_pipeline }
+
+test "stages make a job wait for a slower one that it doesn't need" {
+  pipeline = Pipeline("shop", [
+    Job { name: "quick", minutes: 1 },
+    Job { name: "slow", minutes: 10 },
+    Job { name: "next", minutes: 5, needs: [0] },
+  ])
+
+  expect in_graph(pipeline) == Timeline { starts: [0, 0, 1], total: 10 }
+  expect in_stages(pipeline.jobs, [0, 0, 1]) == Timeline { starts: [0, 0, 10], total: 15 }
+}
+
+test "an environment goes to the job that has waited longest" {
+  pipeline = Pipeline("shop", [
+    Job { name: "build", minutes: 2 },
+    Job { name: "first", minutes: 10, environments: ["staging"] },
+    Job { name: "late", minutes: 1, needs: [0], environments: ["staging"] },
+    Job { name: "patient", minutes: 3, environments: ["staging"] },
+  ])
+
+  expect in_graph(pipeline) == Timeline { starts: [0, 0, 13, 10], total: 14 }
+}
+
+// Runs the old service a minute at a time.
+fn model_starts(jobs: [Job]) -> Map<Int, Int> {
+  var starts = Map<Int, Int>(), ready_since = Map<Int, Int>(), now = 0
+  while starts.size < jobs.size {
+    var finished = Set<Int>(), busy = Set<Text>(), startable = List<(Int, Int)>()
+    for id, start in starts {
+      if start + jobs[id].minutes <= now {
+        finished.add(id)
+      } else {
+        busy.extend(jobs[id].environments)
+      }
+    }
+
+    for id, job in jobs {
+      if starts.has(id) or not job.needs.all(need => finished.has(need)) { continue }
+      since = ready_since.get_or_insert(id, now)
+      if not job.environments.any(environment => busy.has(environment)) {
+        startable.push((since, id))
+      }
+    }
+
+    if startable.min() is some((_, id)) { starts[id] = now } else { now += 1 }
+  }
+
+  starts
+}
+
+test "the old times match a clock that ticks" (seed: u64) {
+  pipeline = random_pipeline(seed, 10)
+  timeline = in_graph(pipeline)
+  starts = model_starts(pipeline.jobs)
+  for id, start in starts { expect timeline.starts[id] == start }
+  expect starts.map((id, start) => start + pipeline.jobs[id].minutes).max() == timeline.total
+}
+
+test "a job starts just as the last job of the earlier stages ends" (seed: u64) {
+  pipeline = random_pipeline(seed, 10)
+  stage_of = place_earliest(pipeline)
+  timeline = in_stages(pipeline.jobs, stage_of)
+  ends = List.filled_by(10, id => timeline.starts[id] + pipeline.jobs[id].minutes)
+  for id, stage in stage_of {
+    earlier_ends =
+      List.filled_by(10, other => if stage_of[other] < stage { ends[other] } else { 0 })
+    expect earlier_ends.max() == timeline.starts[id]
+  }
+
+  expect ends.max() == timeline.total
+}
