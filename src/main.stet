@@ -3,7 +3,7 @@ import cli
 import io
 import system
 import ./input
-import ./placement
+import ./plan
 import ./staged
 
 // Converts pipelines whose jobs form a graph into sequential stages, and reports what that costs.
@@ -22,7 +22,7 @@ fn run(options: Options) {
 
   source = io.reader(options.input.path()).read_all() catch e { fail Failure.cannot_start("{e}") }
   pipelines = input.read_pipelines(source) catch e { fail Failure.invalid_input(e.message) }
-  converted = pipelines.map(pipeline => staged.build(pipeline, placement.place_earliest(pipeline)))
+  converted = pipelines.map(pipeline => staged.build(pipeline, plan.choose_stages(pipeline)))
   save(options, staged.to_json(converted)) catch io.Error(e) { fail Failure.write_failed("{e}") }
 }
 

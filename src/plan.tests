@@ -1,0 +1,88 @@
+import ./pipeline { Job }
+import ./samples { random_pipeline }
+
+test "a slow job that nothing needs moves beside another slow one" {
+  pipeline = Pipeline("shop", [
+    Job { name: "build", minutes: 2 },
+    Job { name: "audit", minutes: 20 },
+    Job { name: "test", minutes: 25, needs: [0] },
+    Job { name: "lint", minutes: 1 },
+  ])
+
+  expect choose_stages(pipeline) == [0, 1, 1, 0]
+}
+
+test "jobs move together when moving any one alone would save nothing" {
+  pipeline = Pipeline("shop", [
+    Job { name: "build", minutes: 1 },
+    Job { name: "test", minutes: 20, needs: [0] },
+    Job { name: "deploy", minutes: 1, needs: [1] },
+    Job { name: "audit", minutes: 20 },
+    Job { name: "docs", minutes: 20 },
+    Job { name: "publish", minutes: 1, needs: [4] },
+  ])
+
+  expect choose_stages(pipeline) == [0, 1, 2, 1, 1, 2]
+}
+
+test "a stage is added if that saves time" {
+  pipeline = Pipeline("shop", [
+    Job { name: "build", minutes: 1 },
+    Job { name: "test", minutes: 30, needs: [0] },
+    Job { name: "docs", minutes: 30 },
+    Job { name: "publish", minutes: 1, needs: [2] },
+  ])
+
+  expect choose_stages(pipeline) == [0, 1, 1, 2]
+}
+
+test "an environment goes first to the job that others are waiting for" {
+  pipeline = Pipeline("shop", [
+    Job { name: "load-test", minutes: 10, environments: ["staging"] },
+    Job { name: "smoke-test", minutes: 10, environments: ["staging"] },
+    Job { name: "deploy", minutes: 10, needs: [1] },
+  ])
+
+  expect choose_stages(pipeline) == [1, 0, 1]
+}
+
+test "proposals are safe as they stand, and no stage is empty" (seed: u64, size: u8) {
+  pipeline = random_pipeline(seed, size % 13)
+  proposed = search.propose(pipeline.jobs)
+  expect place(pipeline, proposed) == proposed
+  stage_of = choose_stages(pipeline)
+  expect stage_of.all(stage => stage == 0 or stage_of.has(stage - 1))
+}
+
+// Tries every set of jobs as the last stage of every set of jobs. Each set is a mask of bits.
+fn best_possible(jobs: [Job]) -> Int? {
+  members = List.filled_by(1 << jobs.size, set => {
+    List.filled_by(jobs.size, id => id).filter(id => ((set >> id) & 1) == 1)
+  })
+
+  var best: List<Int?> = [0]
+  for done in 1..members.size {
+    var totals = List<Int>()
+    for before in 0..done {
+      if (before & done) != before { continue }
+      so_far = best[before] else continue
+      stage = members[done - before]
+      if not stage.all(id => jobs[id].needs.all(need => members[before].has(need))) { continue }
+      environments = stage.flat_map(id => jobs[id].environments)
+      if Set.of(environments).size < environments.size { continue }
+      totals.push(so_far + (try stage.map(id => jobs[id].minutes).max()))
+    }
+
+    best.push(totals.min())
+  }
+
+  best[members.size - 1]
+}
+
+test "these small pipelines get the best possible time" {
+  for seed in 0..200 {
+    pipeline = random_pipeline(u64(seed), 8)
+    total = timing.in_stages(pipeline.jobs, choose_stages(pipeline)).total
+    expect best_possible(pipeline.jobs) == total
+  }
+}
