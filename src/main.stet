@@ -3,7 +3,8 @@ import cli
 import io
 import system
 import ./input
-import ./plan
+import ./migration { Migration }
+import ./report
 import ./staged
 
 // Converts pipelines whose jobs form a graph into sequential stages, and reports what that costs.
@@ -22,15 +23,19 @@ fn run(options: Options) {
 
   source = io.reader(options.input.path()).read_all() catch e { fail Failure.cannot_start("{e}") }
   pipelines = input.read_pipelines(source) catch e { fail Failure.invalid_input(e.message) }
-  converted = pipelines.map(pipeline => staged.build(pipeline, plan.choose_stages(pipeline)))
-  save(options, staged.to_json(converted)) catch io.Error(e) { fail Failure.write_failed("{e}") }
+  migrations = pipelines.map(pipeline => Migration(pipeline))
+  save(options, migrations) catch io.Error(e) { fail Failure.write_failed("{e}") }
+  io.with_stdout(print => print(report.render(migrations))) catch e {
+    fail Failure.write_failed("the pipelines were written, but the report is incomplete: {e}")
+  }
 }
 
-fn save(options: Options, contents: Str) {
+fn save(options: Options, migrations: [Migration]) {
   if io.is_same_file(options.input.path(), options.output.path()) {
     fail Failure.cannot_start("the output would overwrite the input")
   }
 
+  contents = staged.to_json(migrations.map(migration => migration.after))
   io.save_or_print(options.output.path(), add => add(contents))
 }
 

@@ -1,0 +1,90 @@
+// Tells a person what the move to stages costs. Here, stages are numbered from 1.
+import unicode
+import ./migration { Migration }
+import ./placement { place_earliest }
+import ./timing { Timeline }
+import ./transfers { File }
+
+pub fn render(migrations: [Migration]) -> Text {
+  if migrations.is_empty() { return "There are no pipelines.\n" }
+
+  sections = migrations.flat_map(migration => sections_for(migration))
+  sections.filter(text => not text.is_empty()).join("\n")
+}
+
+// `earliest` has each job's stage before any was shifted.
+data Times { before: Timeline, after: Timeline, earliest: List<Size> }
+
+fn sections_for(migration: Migration) -> List<Text> {
+  times = Times {
+    before: timing.in_graph(migration.before),
+    after: timing.in_stages(migration.before.jobs, migration.stage_of),
+    earliest: place_earliest(migration.before),
+  }
+
+  [summary(migration, times), schedule(migration, times), carried_files(migration)]
+}
+
+fn summary(migration: Migration, times: Times) -> Text {
+  added = times.after.total - times.before.total
+  saved = timing.in_stages(migration.before.jobs, times.earliest).total - times.after.total
+  stages = migration.after.stages.size.with_noun("stage", "stages")
+  var lines: List<Text> = [
+    "Before: {minutes(times.before.total)}",
+    "After:  {minutes(times.after.total)} in {stages}",
+    if added >= 0 { "Added:  {minutes(added)}" } else { "Saved:  {minutes(-added)}" },
+  ]
+
+  if saved > 0 {
+    lines.push("Without shifting jobs, it would take {minutes(saved)} more.")
+  }
+
+  section("Pipeline {migration.before.name}", lines)
+}
+
+fn schedule(migration: Migration, times: Times) -> Text {
+  jobs = migration.before.jobs
+  if jobs.is_empty() { return "" }
+
+  var rows: List<List<Text>> = [["Stage", "Job", "Minutes", "Old start", "New start", "Added wait"]]
+  for id in List.filled_by(jobs.size, id => id).sorted_by(id => migration.stage_of[id]) {
+    job = jobs[id]
+    stage = migration.stage_of[id]
+    (old_start, new_start) = (times.before.starts[id], times.after.starts[id])
+    var row: List<Text> = [
+      "{stage + 1}",
+      if job.is_approval { "{job.name} (approval)" } else { job.name },
+      "{job.minutes}",
+      "{old_start}",
+      "{new_start}",
+      "{new_start - old_start}",
+    ]
+
+    if stage != times.earliest[id] { row.push("shifted from stage {times.earliest[id] + 1}") }
+    rows.push(row)
+  }
+
+  aligned = unicode.format_table(rows, [:right, :left, :right, :right, :right, :right])
+  section("Schedule", aligned.lines().map(line => copy line))
+}
+
+fn carried_files(migration: Migration) -> Text {
+  var spans = Map<File, (Int, Int)>()
+  for at, stage in migration.after.stages {
+    for file in stage.carry { spans.get_or_insert(file, (at + 1, at + 1)).1 = at + 1 }
+  }
+
+  lines = spans.map((file, (first, last)) => {
+    stages = if first == last { "stage {first}" } else { "stages {first} to {last}" }
+    "{file.name} from {file.from}, through {stages}"
+  })
+
+  section("Files carried", lines)
+}
+
+// A section with no lines is left out.
+fn section(title: Str, lines: [Text]) -> Text {
+  if lines.is_empty() { "" } else { "{title}\n" + lines.map(line => "  {line}\n").join("") }
+}
+
+fn minutes(count: Int) -> Text { count.with_noun("minute", "minutes") }
