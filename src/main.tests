@@ -4,6 +4,9 @@ import server/scenarios {
   CommandResult, check_all_or_nothing, check_concurrent, read_file, run_command,
 }
 
+const example: [u8] = embed "../example/pipelines.json"
+const example_report: [u8] = embed "../example/report.txt"
+
 const small = `{"pipelines": [{"name": "shop", "jobs": [`
   + `{"name": "build", "minutes": 9, "produces": ["app"]},`
   + `{"name": "deploy", "minutes": 5, "needs": ["ok", "build"], "exclusive": ["live"]}],`
@@ -23,6 +26,7 @@ const second_is_invalid = `{"pipelines": [{"name": "good", "jobs": []},`
 
 fn with_tool(scene: fn()) {
   files: [(Str, [u8])] = [
+    ("example", example),
     ("small", small),
     ("empty", empty),
     ("invalid", second_is_invalid),
@@ -37,6 +41,12 @@ test "the new pipelines are written" with scenarios {
     expect read_file("out") == json.pretty(small_in_stages) + "\n"
     expect run_command("empty new").exit_code == 0
     expect read_file("new") == json.pretty(`{"pipelines":[{"name":"idle","stages":[]}]}`) + "\n"
+  })
+}
+
+test "the example's report is printed" with scenarios {
+  with_tool(() => {
+    expect run_command("example out") == CommandResult { stdout: example_report.utf8_lossy() }
   })
 }
 

@@ -70,6 +70,12 @@ pub spec fn depends_on(jobs: [Job], id: Int, other: Int) -> Bool {
   }
 }
 
+pub fn Pipeline.waits_for(self, id: Size, other: Size) -> Bool {
+  claim result == depends_on(@jobs, id, other)
+
+  @upstream[id].has(other)
+}
+
 spec fn lists_dependencies(upstream: [BitSet], jobs: [Job]) -> Bool {
   every id, set in upstream {
     every other: Int { set.has(other) == depends_on(jobs, id, other) }

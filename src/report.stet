@@ -1,6 +1,8 @@
 // Tells a person what the move to stages costs. Here, stages are numbered from 1.
 import unicode
+import ./blocking { newly_blocked }
 import ./migration { Migration }
+import ./pipeline { Job }
 import ./placement { place_earliest }
 import ./timing { Timeline }
 import ./transfers { File }
@@ -22,7 +24,19 @@ fn sections_for(migration: Migration) -> List<Text> {
     earliest: place_earliest(migration.before),
   }
 
-  [summary(migration, times), schedule(migration, times), carried_files(migration)]
+  [
+    summary(migration, times),
+    schedule(migration, times),
+    carried_files(migration),
+    section(
+      "Failures that would now block unrelated work",
+      blockers(migration, job => not job.is_approval),
+    ),
+    section(
+      "Approvals that would now block unrelated work, until they're given",
+      blockers(migration, job => job.is_approval),
+    ),
+  ]
 }
 
 fn summary(migration: Migration, times: Times) -> Text {
@@ -47,7 +61,7 @@ fn schedule(migration: Migration, times: Times) -> Text {
   if jobs.is_empty() { return "" }
 
   var rows: List<List<Text>> = [["Stage", "Job", "Minutes", "Old start", "New start", "Added wait"]]
-  for id in List.filled_by(jobs.size, id => id).sorted_by(id => migration.stage_of[id]) {
+  for id in in_stage_order(migration) {
     job = jobs[id]
     stage = migration.stage_of[id]
     (old_start, new_start) = (times.before.starts[id], times.after.starts[id])
@@ -80,6 +94,23 @@ fn carried_files(migration: Migration) -> Text {
   })
 
   section("Files carried", lines)
+}
+
+fn blockers(migration: Migration, is_listed: fn(Job) -> Bool) -> List<Text> {
+  jobs = migration.before.jobs
+  var lines = List<Text>()
+  for id in in_stage_order(migration) {
+    if not is_listed(jobs[id]) { continue }
+    blocked = newly_blocked(migration.before, migration.stage_of, id)
+    names = blocked.sorted_by(other => migration.stage_of[other]).map(other => jobs[other].name)
+    if not names.is_empty() { lines.push("{jobs[id].name} blocks {names.join(", ")}") }
+  }
+
+  lines
+}
+
+fn in_stage_order(migration: Migration) -> List<Size> {
+  List.filled_by(migration.stage_of.size, id => Size(id)).sorted_by(id => migration.stage_of[id])
 }
 
 // A section with no lines is left out.
