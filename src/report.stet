@@ -10,7 +10,8 @@ import ./transfers { File }
 pub fn render(migrations: [Migration]) -> Text {
   if migrations.is_empty() { return "There are no pipelines.\n" }
 
-  sections = migrations.flat_map(migration => sections_for(migration))
+  sections =
+    migrations.flat_map(migration => sections_for(migration)) + [shared_environments(migrations)]
   sections.filter(text => not text.is_empty()).join("\n")
 }
 
@@ -111,6 +112,22 @@ fn blockers(migration: Migration, is_listed: fn(Job) -> Bool) -> List<Text> {
 
 fn in_stage_order(migration: Migration) -> List<Size> {
   List.filled_by(migration.stage_of.size, id => Size(id)).sorted_by(id => migration.stage_of[id])
+}
+
+// Stages only keep apart the jobs of one pipeline.
+fn shared_environments(migrations: [Migration]) -> Text {
+  var users = Map<Text, Set<Text>>()
+  for migration in migrations {
+    for environment in migration.before.jobs.flat_map(job => job.environments) {
+      users.get_or_insert(environment, Set()).add(migration.before.name)
+    }
+  }
+
+  users.retain((_, pipelines) => pipelines.size > 1)
+  section(
+    "Environments that still need a lock between pipelines",
+    users.map((environment, pipelines) => "{environment} is used by {pipelines.keys().join(", ")}"),
+  )
 }
 
 // A section with no lines is left out.

@@ -33,3 +33,14 @@ test "the longest durations add up exactly" {
   expect report.contains("After:  8,589,934,591 minutes in 3 stages\n  Added:  0 minutes\n\n")
   expect report.ends_with("Files carried\n  app from build, through stage 2\n")
 }
+
+test "an environment that several pipelines use is pointed out" {
+  deploy = Job { name: "deploy", minutes: 1, environments: ["live"] }
+  smoke = Job { name: "smoke", minutes: 1, environments: ["staging"] }
+  report = render([
+    Migration(Pipeline("shop", [deploy, smoke, Job { ..smoke, name: "load" }])),
+    Migration(Pipeline("search", [deploy])),
+  ])
+
+  expect report.ends_with("need a lock between pipelines\n  live is used by shop, search\n")
+}
