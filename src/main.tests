@@ -85,3 +85,15 @@ test "whatever fails, the output is the old one or the new one" with scenarios {
 test "two runs at once act as if one ran after the other" with scenarios {
   with_tool(() => check_concurrent("small out", "empty out"))
 }
+
+test "damaged input is refused or converted, and never crashes" (position: u16, new_byte: u8?) {
+  var source = copy example
+  index = Int(position) % source.size
+  if new_byte is some(byte) { source[index] = byte } else { source.truncate(index) }
+  pipelines = input.read_pipelines(source) catch e {
+    expect not e.message.is_empty()
+    return
+  }
+
+  expect report.render(pipelines.map(pipeline => Migration(pipeline))).starts_with("Pipeline ")
+}
