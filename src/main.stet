@@ -22,7 +22,10 @@ fn run(options: Options) {
   claim before save(_, _) { input.read_pipelines returned _ }
 
   source = io.reader(options.input.path()).read_all() catch e { fail Failure.cannot_start("{e}") }
-  pipelines = input.read_pipelines(source) catch e { fail Failure.invalid_input(e.message) }
+  pipelines = input.read_pipelines(source) catch e {
+    fail Failure.invalid_input("{options.input}: {e.message}")
+  }
+
   migrations = pipelines.map(pipeline => Migration(pipeline))
   save(options, migrations) catch io.Error(e) { fail Failure.write_failed("{e}") }
   io.with_stdout(print => print(report.render(migrations))) catch e {

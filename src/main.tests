@@ -54,7 +54,8 @@ test "one invalid pipeline leaves the output as it was" with scenarios {
   with_tool(() => {
     expect run_command("invalid out") == CommandResult {
       exit_code: 1,
-      stderr: `restage: pipeline "bad": the dependencies form a cycle: "a" needs "a"` + "\n",
+      stderr: `restage: invalid: pipeline "bad": the dependencies form a cycle: "a" needs "a"`
+        + "\n",
     }
 
     expect read_file("out") == "earlier"
