@@ -15,3 +15,14 @@
 5. Jobs that share an exclusive environment never share a stage.
 6. Shifting jobs never makes a pipeline slower.
 7. The report names every failure that would now block unrelated work, and no others.
+
+## Other rules
+- Stages are chosen for the shortest total time, and then for the least waiting summed over all jobs. That may take more stages than the fewest possible. The same input always gives the same stages.
+- A job counts as shifted if it isn't in its earliest safe stage, where jobs that share an environment take turns in the input's order, with each one's needs moved ahead of it.
+- All times assume enough runners, and that carrying a file takes no time.
+- The old times include waiting for exclusive environments. A free one goes to the job that has been ready longest, and ties go by the same order. Stages may find a better order, and then the report says "Saved" in place of "Added".
+- A failure used to stop only what depended on it. Now it stops all later stages, while the rest of its own stage finishes.
+- The report lists each environment that several pipelines use.
+- Input is refused for an unknown field, an unknown or cyclic dependency, a name that two pipelines or two jobs of a pipeline share, or a name that's blank or has control characters. Only the first mistake is reported.
+- Minutes are whole numbers from 0 to 4,294,967,295. A name that's repeated in one of a job's lists counts once.
+- An existing output file is replaced all at once, unless it's the input, which is refused.
