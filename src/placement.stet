@@ -27,6 +27,7 @@ pub fn place(pipeline: Pipeline, wishes: [Size]) -> List<Size> {
 
   var stage_of = List<Size>()
   for id, job in pipeline.jobs {
+    // A job never moves once it's placed, so the jobs so far stay safe.
     invariant is_safe(pipeline.jobs[..id], stage_of)
 
     stage_of.push(first_safe_stage(job, wishes[id], pipeline.jobs[..id], stage_of))

@@ -40,6 +40,8 @@ pub fn build(pipeline: Pipeline, stage_of: [Size]) -> StagedPipeline {
   var stages = List<Stage>()
   for at in 0..stage_count(stage_of) {
     invariant stages.size == at
+
+    // All the rules follow from what each stage holds by itself.
     invariant every built, stage in stages { is_built(stage, built, jobs, stage_of) }
 
     stages.push(build_stage(pipeline, stage_of, at))
