@@ -17,7 +17,7 @@
 7. The report names every failure that would now block unrelated work, and no others.
 
 ## Other rules
-- Stages are chosen for the shortest total time, and then for the least waiting summed over all jobs. That may take more stages than the fewest possible. The same input always gives the same stages.
+- Of the plans that the search finds, the one with the shortest total time is chosen, and then the one with the least waiting summed over all jobs. The search's effort is limited, so a quicker plan may exist. The chosen one may have more stages than the fewest possible. The same input always gives the same stages.
 - A job counts as shifted if it isn't in its earliest safe stage, where jobs that share an environment take turns in the input's order, with each one's needs moved ahead of it.
 - All times assume enough runners, and that carrying a file takes no time.
 - The old times include waiting for exclusive environments. A free one goes to the job that has been ready longest, and ties go by the same order. Stages may find a better order, and then the report says "Saved" in place of "Added".

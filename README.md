@@ -39,4 +39,4 @@ These are proved for every pipeline once it has been read, of the stages before 
 
 Two things behind the report are proved too. The list of what a failure newly blocks has exactly the jobs and approvals in later stages that don't depend on it. And the chosen stages take no longer than putting each job in its earliest safe stage, by the program's own timing.
 
-The rest is only tested: reading and refusing input, writing the JSON, the timing (against a minute-by-minute model), printing the report, and that no step is repeated or needless. The tests go up to 1,000 jobs in a pipeline. The search for quick stages is a heuristic: it matches an exhaustive search on 200 pipelines of 8 jobs, but may miss the best on others.
+The rest is only tested: reading and refusing input, writing the JSON, the timing (against a minute-by-minute model), printing the report, and that no step is repeated or needless. The tests go up to 1,000 jobs in a pipeline. The search for quick stages is a heuristic: it matches an exhaustive search on 200 pipelines of 8 jobs, and on 1,000 of 7 jobs that compete for environments. It can miss the best on others, above all on large ones, and nothing bounds by how much.

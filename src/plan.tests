@@ -1,5 +1,7 @@
+import bitset { BitSet }
+import ./outlook { Outlook }
 import ./pipeline { Job }
-import ./samples { random_pipeline }
+import ./samples { crowded_pipeline, random_pipeline }
 
 test "a slow job that nothing needs moves beside another slow one" {
   pipeline = Pipeline("shop", [
@@ -46,8 +48,26 @@ test "an environment goes first to the job that others are waiting for" {
   expect choose_stages(pipeline) == [1, 0, 1]
 }
 
+// Giving prod to e, which is the more urgent, leaves f a stage of its own and takes 170 minutes.
+test "an environment goes to the less urgent job, if the other fits in a later stage" {
+  pipeline = Pipeline("shop", [
+    Job { name: "a", minutes: 21, environments: ["prod"] },
+    Job { name: "b", minutes: 24, needs: [0], environments: ["staging"] },
+    Job { name: "c", minutes: 22, needs: [0], environments: ["prod", "db"] },
+    Job { name: "ok", minutes: 35, is_approval: true, needs: [1, 2] },
+    Job { name: "d", minutes: 58, needs: [3], environments: ["staging"] },
+    Job { name: "e", minutes: 34, needs: [1, 2], environments: ["prod", "db"] },
+    Job { name: "f", minutes: 32, environments: ["db", "prod", "staging"] },
+  ])
+
+  stage_of = choose_stages(pipeline)
+  expect stage_of == [0, 1, 1, 2, 3, 3, 2]
+  expect timing.in_stages(pipeline.jobs, stage_of).total == 138
+  expect best_possible(pipeline.jobs) == 138
+}
+
 test "proposals are safe as they stand, and no stage is empty" (seed: u64, size: u8) {
-  pipeline = random_pipeline(seed, size % 13)
+  pipeline = each(random_pipeline(seed, size % 13), crowded_pipeline(seed, size % 13))
   proposed = search.propose(pipeline.jobs)
   expect place(pipeline, proposed) == proposed
   stage_of = choose_stages(pipeline)
@@ -85,4 +105,23 @@ test "these small pipelines get the best possible time" {
     total = timing.in_stages(pipeline.jobs, choose_stages(pipeline)).total
     expect best_possible(pipeline.jobs) == total
   }
+}
+
+test "small pipelines whose jobs compete for environments get the best possible time" {
+  set_time_limit(120s)
+  var missed = List<Int>()
+  for seed in 0..1000 {
+    pipeline = crowded_pipeline(u64(seed), 7)
+    total = timing.in_stages(pipeline.jobs, choose_stages(pipeline)).total
+    if best_possible(pipeline.jobs) != total { missed.push(seed) }
+  }
+
+  expect missed == []
+}
+
+test "the search's lower bound is never above the best possible time" (seed: u64) {
+  jobs = crowded_pipeline(seed, 7).jobs
+  ready = List.filled_by(jobs.size, id => Size(id)).filter(id => jobs[id].needs.is_empty())
+  best = best_possible(jobs) else panic("every pipeline has a plan")
+  expect Outlook(jobs).minutes_left(jobs, BitSet(), ready) <= best
 }

@@ -37,3 +37,29 @@ pub fn random_pipeline(seed: u64, job_count: Size) -> Pipeline {
 
   Pipeline("random", jobs)
 }
+
+// Most of its jobs use an environment or several, so it matters which of two rivals goes first.
+// Half of these pipelines have just three durations, so that rivals are often alike.
+pub fn crowded_pipeline(seed: u64, job_count: Size) -> Pipeline {
+  var rng = random.new(seed), jobs = List<Job>()
+  step = if rng.chance(0.5) { 20 } else { 1 }
+  for id in 0..job_count {
+    var job = Job {
+      name: "job{id}",
+      minutes: Minutes(step * (1 + rng.below(60 / step))),
+      is_approval: rng.chance(0.15),
+    }
+
+    for earlier in 0..id {
+      if rng.chance(0.25) { job.needs.push(earlier) }
+    }
+
+    for environment in ["staging", "live", "db"] {
+      if not job.is_approval and rng.chance(0.5) { job.environments.push(environment) }
+    }
+
+    jobs.push(job)
+  }
+
+  Pipeline("crowded", jobs)
+}

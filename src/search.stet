@@ -1,11 +1,12 @@
-// Looks for the stages that finish soonest. A stage lasts as long as its longest job, so it often
-// pays to hold a slow job back until it can run beside another slow one.
+// Looks for stages that finish soon. A stage lasts as long as its longest job, so it often pays to
+// hold a slow job back until it can run beside another slow one.
 //
 // Finding the very best is NP-hard, so this is a beam search. It builds drafts a stage at a time,
-// and of those that have placed equally many jobs, it goes on with only the most promising.
+// and of those that have placed equally many jobs, it goes on with only the most promising. It
+// can miss the best plan, when there are more drafts or next stages than its Effort allows.
 import bitset { BitSet }
 import ./outlook { Outlook }
-import ./pipeline { Job }
+import ./pipeline { Job, Minutes }
 
 // This is roughly how many jobs and needs a search may look at. It isn't a time, so that the same
 // input gives the same stages on every machine.
@@ -14,13 +15,14 @@ const work_budget = 400_000_000
 data Effort {
   drafts: Size,   // This many are kept for each number of placed jobs.
   choices: Size,  // This many next stages are tried for each draft.
+  swaps: Size,    // This many swaps may be tried to find them, since most lead to a known stage.
 }
 
 fn effort_for(jobs: [Job]) -> Effort {
   graph_size = jobs.sum(job => 1 + job.needs.size + job.environments.size)
   tries = work_budget / (1 + jobs.size * graph_size)
   choices = tries.clamp(4, 32)
-  Effort { drafts: (tries / choices).clamp(1, 100), choices }
+  Effort { drafts: (tries / choices).clamp(1, 100), choices, swaps: 4 * choices }
 }
 
 // The first stages of a plan.
@@ -53,8 +55,13 @@ fn Search.run(self) -> List<Size> {
   })
 
   for count in 0..@jobs.size {
-    for draft in replace(edit by_placed[count], []) {
-      for stage in @next_stages(draft) {
+    drafts = replace(edit by_placed[count], [])
+    for draft in drafts {
+      var stages = @next_stages(draft)
+
+      // Where drafts are being dropped already, swaps would crowd out better ones with near copies.
+      if drafts.size < @effort.drafts { @add_swaps(edit stages, draft.ready) }
+      for stage in stages {
         longer = @extend(draft, stage)
         placed_count = longer.placed.count()
         keep_if_promising(edit by_placed[placed_count], longer, @effort.drafts)
@@ -70,41 +77,79 @@ fn Search.ready_after(self, placed: BitSet) -> List<Size> {
   @by_urgency.filter(id => not placed.has(id) and @jobs[id].needs.all(need => placed.has(need)))
 }
 
+// Jobs that can run side by side. The longest of them takes `length` minutes.
+data Group { members: BitSet, length: Minutes }
+
 // Tries each ready job as the longest of the next stage, or an even spread if there are too many.
-fn Search.next_stages(self, draft: Draft) -> List<List<Size>> {
+fn Search.next_stages(self, draft: Draft) -> List<Group> {
   var leaders = draft.ready.sorted_by(id => -Int(@jobs[id].minutes))
   leaders.dedup_by(id => (@jobs[id].minutes, @jobs[id].environments[..]))
   count = min(leaders.size, @effort.choices)
-  List.filled_by(count, pick => @stage_led_by(leaders[pick * leaders.size / count], draft.ready))
+  var stages = List<Group>()
+  for pick in 0..count {
+    leader = leaders[pick * leaders.size / count]
+    add_if_new(edit stages, @fill(leader, draft.ready, @jobs[leader].minutes))
+  }
+
+  stages
 }
 
-// Adding a job that doesn't lengthen the stage never costs time, so this adds all that fit.
-fn Search.stage_led_by(self, leader: Size, ready: [Size]) -> List<Size> {
-  var stage: List<Size> = [leader], in_use = Set.of(@jobs[leader].environments)
-  for id in ready {
+// After `first`, this takes each candidate that's short enough and whose environments are free.
+// Taking a job only costs time if it keeps out a rival that would have been the better choice.
+fn Search.fill(self, first: Size, candidates: [Size], length: Minutes) -> Group {
+  var members = BitSet.of([first]), in_use = Set.of(@jobs[first].environments)
+  for id in candidates {
     job = @jobs[id]
-    if id == leader or job.minutes > @jobs[leader].minutes { continue }
+    if job.minutes > length { continue }
     if job.environments.any(environment => in_use.has(environment)) { continue }
-    stage.push(id)
+    members.add(id)
     in_use.extend(job.environments)
   }
 
-  stage
+  Group { members, length }
 }
 
-// The stage's first job is its longest.
-fn Search.extend(self, draft: Draft, stage: [Size]) -> Draft {
+// The most urgent job isn't always the one to give an environment to, since it may fit better in a
+// later stage. So this lets in each job that a rival kept out, and does so in the new stages too.
+fn Search.add_swaps(self, edit stages: List<Group>, ready: [Size]) {
+  var at = 0, swaps = 0
+  while at < stages.size {
+    Group { members, length } = copy stages[at]
+    candidates = members.list() + ready
+    longest = members.list().filter(id => @jobs[id].minutes == length)
+    for id in ready {
+      if stages.size >= @effort.choices or swaps >= @effort.swaps { return }
+      job = @jobs[id]
+      if members.has(id) or job.minutes > length { continue }
+
+      // Skip a swap that would shorten the stage, since shorter stages have their own leaders.
+      if job.minutes < length and longest.all(other => job.shares_environment(@jobs[other])) {
+        continue
+      }
+
+      add_if_new(edit stages, @fill(id, candidates, length))
+      swaps += 1
+    }
+
+    at += 1
+  }
+}
+
+fn add_if_new(edit stages: List<Group>, take stage: Group) {
+  if not stages.any(other => other.members.key() == stage.members.key()) { stages.push(stage) }
+}
+
+fn Search.extend(self, draft: Draft, stage: Group) -> Draft {
   var placed = draft.placed, stage_of = draft.stage_of
-  for id in stage {
+  for id in stage.members.iter() {
     placed.add(id)
     stage_of[id] = draft.stages
   }
 
   ready = @ready_after(placed)
-  length = @jobs[stage[0]].minutes
-  minutes = draft.minutes + length
+  minutes = draft.minutes + stage.length
   least_total = minutes + @outlook.minutes_left(@jobs, placed, ready)
-  waiting = draft.waiting + i128(length) * (@jobs.size - placed.count())
+  waiting = draft.waiting + i128(stage.length) * (@jobs.size - placed.count())
   Draft { placed, stage_of, ready, stages: draft.stages + 1, minutes, least_total, waiting }
 }
 
