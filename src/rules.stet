@@ -1,7 +1,7 @@
 // The rules in NOTES.md, stated between the old jobs and the stages that are written. They find
 // jobs by name, as the new service does, and know nothing of how the stages were chosen.
 import ./pipeline { Job, depends_on }
-import ./staged { JobStep, Stage }
+import ./staged { ApprovalStep, JobStep, Stage }
 import ./transfers { File, is_produced_by_any }
 
 // An approval only counts if it's still an approval.
@@ -23,6 +23,14 @@ spec fn runs_twice(stages: [Stage], job: Job) -> Bool {
   any at, stage in stages {
     runs(stage, job) and any earlier in 0..at { runs(stages[earlier], job) }
   }
+}
+
+pub spec fn repeats_no_step(stage: Stage) -> Bool {
+  stage.jobs.all_distinct(step => step.name) and stage.approvals.all_distinct(step => step.name)
+}
+
+pub spec fn no_stage_repeats_a_step(stages: [Stage]) -> Bool {
+  every stage in stages { repeats_no_step(stage) }
 }
 
 // An approval guards all that depends on it, so this also says that none is escaped.
@@ -72,6 +80,18 @@ pub spec fn jobs_are_unchanged(jobs: [Job], stages: [Stage]) -> Bool {
   }
 }
 
+pub spec fn is_same_approval(step: ApprovalStep, job: Job) -> Bool {
+  job.is_approval and step.name == job.name and step.minutes == job.minutes
+}
+
+pub spec fn approvals_are_unchanged(jobs: [Job], stages: [Stage]) -> Bool {
+  every stage in stages {
+    every step in stage.approvals {
+      any job in jobs { is_same_approval(step, job) }
+    }
+  }
+}
+
 pub spec fn reads(stage: Stage, file: File) -> Bool {
   stage.carry.has(file) or any step in stage.jobs { step.receives.has(file) }
 }
@@ -91,8 +111,10 @@ pub spec fn no_file_is_dropped(stages: [Stage]) -> Bool {
 
 pub spec fn all_hold(jobs: [Job], stages: [Stage]) -> Bool {
   each_job_has_one_stage(jobs, stages)
+    and no_stage_repeats_a_step(stages)
     and dependencies_run_earlier(jobs, stages)
     and rivals_never_meet(jobs, stages)
     and jobs_are_unchanged(jobs, stages)
+    and approvals_are_unchanged(jobs, stages)
     and no_file_is_dropped(stages)
 }

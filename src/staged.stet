@@ -4,7 +4,7 @@ part proofs/staged
 import json { Json }
 import ./pipeline { Job, Minutes, Pipeline, depends_on, files_come_from_upstream, names_differ }
 import ./placement { dependencies_come_first, is_safe, stage_count }
-import ./rules { hands_on, is_same_job, reads, runs }
+import ./rules { hands_on, is_same_approval, is_same_job, reads, repeats_no_step, runs }
 import ./transfers { File, files_of, is_produced_by, is_received_after, producers_to_carry }
 
 pub data StagedPipeline { name: Text, stages: List<Stage> }
@@ -31,9 +31,11 @@ pub fn to_json(take pipelines: List<StagedPipeline>) -> Text {
 pub fn build(pipeline: Pipeline, stage_of: [Size]) -> StagedPipeline {
   proved require is_safe(pipeline.jobs, stage_of)
   claim rules.each_job_has_one_stage(pipeline.jobs, result.stages)
+  claim rules.no_stage_repeats_a_step(result.stages)
   claim rules.dependencies_run_earlier(pipeline.jobs, result.stages)
   claim rules.rivals_never_meet(pipeline.jobs, result.stages)
   claim rules.jobs_are_unchanged(pipeline.jobs, result.stages)
+  claim rules.approvals_are_unchanged(pipeline.jobs, result.stages)
   claim rules.no_file_is_dropped(result.stages)
 
   jobs = pipeline.jobs
@@ -77,7 +79,8 @@ fn build_stage(pipeline: Pipeline, stage_of: [Size], at: Size) -> Stage {
   jobs = pipeline.jobs
   var stage = Stage { jobs: [], approvals: [], carry: [] }
   for id, job in jobs {
-    invariant has_same_jobs(stage, jobs)
+    invariant has_same_jobs(stage, jobs) and has_same_approvals(stage, jobs)
+    invariant repeats_no_step(stage)
     invariant every other, other_job in jobs {
       runs(stage, other_job) == (other < id and stage_of[other] == at)
     }

@@ -11,6 +11,12 @@ spec fn has_same_jobs(stage: Stage, jobs: [Job]) -> Bool {
   }
 }
 
+spec fn has_same_approvals(stage: Stage, jobs: [Job]) -> Bool {
+  every step in stage.approvals {
+    any job in jobs { is_same_approval(step, job) }
+  }
+}
+
 spec fn has_its_carries(stage: Stage, at: Int, jobs: [Job], stage_of: [Size]) -> Bool {
   stage_of.size == jobs.size and every file: File {
     stage.carry.has(file) == any id, job in jobs {
@@ -22,6 +28,8 @@ spec fn has_its_carries(stage: Stage, at: Int, jobs: [Job], stage_of: [Size]) ->
 spec fn is_built(stage: Stage, at: Int, jobs: [Job], stage_of: [Size]) -> Bool {
   has_its_jobs(stage, at, jobs, stage_of)
     and has_same_jobs(stage, jobs)
+    and has_same_approvals(stage, jobs)
+    and repeats_no_step(stage)
     and has_its_carries(stage, at, jobs, stage_of)
 }
 
