@@ -1,4 +1,4 @@
-import ./pipeline { Job }
+import ./pipeline { Job, Pipeline }
 
 test "only unrelated jobs in later stages are newly blocked" {
   pipeline = Pipeline("shop", [
@@ -8,7 +8,8 @@ test "only unrelated jobs in later stages are newly blocked" {
     Job { name: "deploy", minutes: 1, needs: [2] },
   ])
 
-  stage_of: List<Size> = [0, 0, 1, 2]
-  expect newly_blocked(pipeline, stage_of, 1) == [2, 3]
-  expect newly_blocked(pipeline, stage_of, each(0, 2, 3)).is_empty()
+  migration = Migration(pipeline)
+  expect migration.stage_of == [0, 0, 1, 2]
+  expect newly_blocked(migration, 1) == [2, 3]
+  expect newly_blocked(migration, each(0, 2, 3)).is_empty()
 }

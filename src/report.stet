@@ -102,7 +102,7 @@ fn blockers(migration: Migration, is_listed: fn(Job) -> Bool) -> List<Text> {
   var lines = List<Text>()
   for id in in_stage_order(migration) {
     if not is_listed(jobs[id]) { continue }
-    blocked = newly_blocked(migration.before, migration.stage_of, id)
+    blocked = newly_blocked(migration, id)
     names = blocked.sorted_by(other => migration.stage_of[other]).map(other => jobs[other].name)
     if not names.is_empty() { lines.push("{jobs[id].name} blocks {names.join(", ")}") }
   }

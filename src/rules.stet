@@ -109,6 +109,15 @@ pub spec fn no_file_is_dropped(stages: [Stage]) -> Bool {
   }
 }
 
+// The report is made from `stage_of`, so that has to give the stage in which each job is written.
+pub spec fn stages_match(jobs: [Job], stage_of: [Size], stages: [Stage]) -> Bool {
+  stage_of.size == jobs.size
+    and (every at in stage_of { at < stages.size })
+    and every at, stage in stages {
+      every id, job in jobs { runs(stage, job) == (stage_of[id] == at) }
+    }
+}
+
 pub spec fn all_hold(jobs: [Job], stages: [Stage]) -> Bool {
   each_job_has_one_stage(jobs, stages)
     and no_stage_repeats_a_step(stages)
