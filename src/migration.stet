@@ -1,8 +1,12 @@
 // One pipeline's conversion, from which both the output and the report are made.
-import ./pipeline { Pipeline }
+part proofs/migration
+
+import ./pipeline { Job, Pipeline, names_differ }
+import ./placement { stage_count }
 import ./plan
 import ./rules
-import ./staged { StagedPipeline }
+import ./staged { Stage, StagedPipeline }
+import ./timing { Timeline }
 
 pub type Migration {
   pub readonly before: Pipeline,
@@ -12,6 +16,7 @@ pub type Migration {
   claim @after.name == @before.name
   claim rules.all_hold(@before.jobs, @after.stages)
   claim rules.stages_match(@before.jobs, @stage_of, @after.stages)
+  claim @after.stages.size == stage_count(@stage_of)
 
 pub fn Migration.new(take pipeline: Pipeline) -> Migration {
   claim result.before.name == old pipeline.name and result.before.jobs == old pipeline.jobs
@@ -19,4 +24,15 @@ pub fn Migration.new(take pipeline: Pipeline) -> Migration {
   stage_of = plan.choose_stages(pipeline)
   after = staged.build(pipeline, stage_of)
   Migration { before: pipeline, stage_of, after }
+}
+
+// When each job starts in the stages that are written, and when the last of those ends.
+pub fn Migration.timeline(self) -> Timeline {
+  claim result.total == rules.minutes_of(@after.stages)
+  claim result.starts.size == @stage_of.size
+    and every id, at in @stage_of { result.starts[id] == rules.minutes_of(@after.stages[..at]) }
+
+  spec lengths = timing.stage_minutes(@before.jobs, @stage_of)
+  proof lengths_are_as_written(@before.jobs, @stage_of, @after.stages, lengths)
+  timing.in_stages(@before.jobs, @stage_of)
 }

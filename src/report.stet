@@ -21,7 +21,7 @@ data Times { before: Timeline, after: Timeline, earliest: List<Size> }
 fn sections_for(migration: Migration) -> List<Text> {
   times = Times {
     before: timing.in_graph(migration.before),
-    after: timing.in_stages(migration.before.jobs, migration.stage_of),
+    after: migration.timeline(),
     earliest: place_earliest(migration.before),
   }
 

@@ -118,6 +118,15 @@ pub spec fn stages_match(jobs: [Job], stage_of: [Size], stages: [Stage]) -> Bool
     }
 }
 
+// A stage lasts as long as its longest step.
+pub spec fn length_of(stage: Stage) -> Int {
+  longest_job = stage.jobs.map(step => step.minutes).max() else 0
+  longest_approval = stage.approvals.map(step => step.minutes).max() else 0
+  max(longest_job, longest_approval)
+}
+
+pub spec fn minutes_of(stages: [Stage]) -> Int { stages.map(stage => length_of(stage)).sum() }
+
 pub spec fn all_hold(jobs: [Job], stages: [Stage]) -> Bool {
   each_job_has_one_stage(jobs, stages)
     and no_stage_repeats_a_step(stages)

@@ -30,7 +30,7 @@ pub fn to_json(take pipelines: List<StagedPipeline>) -> Text {
 
 pub fn build(pipeline: Pipeline, stage_of: [Size]) -> StagedPipeline {
   proved require is_safe(pipeline.jobs, stage_of)
-  claim result.name == pipeline.name
+  claim result.name == pipeline.name and result.stages.size == stage_count(stage_of)
   claim rules.stages_match(pipeline.jobs, stage_of, result.stages)
   claim rules.each_job_has_one_stage(pipeline.jobs, result.stages)
   claim rules.no_stage_repeats_a_step(result.stages)

@@ -50,15 +50,41 @@ fn ready_at(job: Job, ends: [Int?]) -> Int? {
 }
 
 // A stage lasts as long as its longest job.
+pub spec fn is_length(minutes: Int, at: Int, jobs: [Job], stage_of: [Size]) -> Bool {
+  stage_of.size <= jobs.size
+    and minutes >= 0
+    and (every id, stage in stage_of { stage != at or jobs[id].minutes <= minutes })
+    and (minutes == 0 or any id, stage in stage_of { stage == at and jobs[id].minutes == minutes })
+}
+
 pub fn stage_minutes(jobs: [Job], stage_of: [Size]) -> List<Int> {
+  require stage_of.size == jobs.size
+  claim result.size == stage_count(stage_of)
+  claim every at, minutes in result { is_length(minutes, at, jobs, stage_of) }
+
   var minutes = List.filled(stage_count(stage_of), 0)
-  for id, stage in stage_of { minutes[stage] = max(minutes[stage], Int(jobs[id].minutes)) }
+  for id, stage in stage_of {
+    invariant every at, length in minutes { is_length(length, at, jobs, stage_of[..id]) }
+
+    minutes[stage] = max(minutes[stage], Int(jobs[id].minutes))
+  }
+
   minutes
 }
 
 pub fn in_stages(jobs: [Job], stage_of: [Size]) -> Timeline {
+  require stage_of.size == jobs.size
+  claim result.total == stage_minutes(jobs, stage_of).sum()
+  claim result.starts.size == jobs.size and every id, stage in stage_of {
+    result.starts[id] == stage_minutes(jobs, stage_of)[..stage].sum()
+  }
+
+  lengths = stage_minutes(jobs, stage_of)
   var stage_starts = List<Int>(), total = 0
-  for minutes in stage_minutes(jobs, stage_of) {
+  for at, minutes in lengths {
+    invariant stage_starts.size == at and total == lengths[..at].sum()
+    invariant every earlier, start in stage_starts { start == lengths[..earlier].sum() }
+
     stage_starts.push(total)
     total += minutes
   }
