@@ -2,7 +2,7 @@
 part proofs/migration
 
 import ./pipeline { Job, Pipeline, names_differ }
-import ./placement { stage_count }
+import ./placement { place_earliest, stage_count }
 import ./plan
 import ./rules
 import ./staged { Stage, StagedPipeline }
@@ -20,6 +20,10 @@ pub type Migration {
 
 pub fn Migration.new(take pipeline: Pipeline) -> Migration {
   claim result.before.name == old pipeline.name and result.before.jobs == old pipeline.jobs
+
+  // Shifting jobs never makes a pipeline slower.
+  claim result.timeline().total
+    <= timing.in_stages(result.before.jobs, place_earliest(result.before)).total
 
   stage_of = plan.choose_stages(pipeline)
   after = staged.build(pipeline, stage_of)
