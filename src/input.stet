@@ -1,46 +1,53 @@
 // Reads the old pipelines from JSON, and refuses any that couldn't have run.
+part proofs/input
+
 import graph
-import json { Json }
-import ./pipeline { Job, Minutes, Pipeline }
-
-// Names are printed in the report, where a line break or an escape code could forge a line.
-type Name = Text
-  where not it.is_blank(), "can't be blank",
-    not it.chars.any(c => c.is_unsafe_to_print()), "can't have control characters"
-
-data Document { pipelines: List<PipelineEntry> }
-data PipelineEntry { name: Name, jobs: List<JobEntry>, approvals: List<ApprovalEntry> = [] }
-data ApprovalEntry { name: Name, minutes: Minutes, needs: List<Name> = [] }
-
-data JobEntry {
-  name: Name,
-  minutes: Minutes,
-  needs: List<Name> = [],
-  exclusive: List<Name> = [],
-  produces: List<Name> = [],
-  files_from: List<Name>?,  // If this is left out, it's the same as `needs`.
+import json
+import ./document {
+  ApprovalEntry, Document, JobEntry, Name, PipelineEntry, are_ids_of, are_same_names, describes,
+  has_the_entries, is_that_approval, is_that_job,
 }
-
-Document is Json
+import ./pipeline { Job, Pipeline }
 
 pub data Invalid { message: Text }
 
 pub fn read_pipelines(source: [u8]) -> List<Pipeline> {
-  // This is strict because a misspelled "needs" would otherwise drop an approval without a word.
-  document = json.decode_strict<Document>(source) catch e { fail Invalid { message: "{e}" } }
+  // Each graph says just what the file said of that pipeline.
+  claim if succeeds {
+    any written: Document {
+      json.means_strictly(json.unmarked(source), written)
+        and result.size == written.pipelines.size
+        and every at, entry in written.pipelines { describes(entry, result[at]) }
+    }
+  }
 
-  if first_repeated(document.pipelines.map(entry => entry.name)) is some(name) {
+  // This is strict because a misspelled "needs" would otherwise drop an approval without a word.
+  written = json.decode_strict<Document>(source) catch e { fail Invalid { message: "{e}" } }
+
+  if first_repeated(written.pipelines.map(entry => entry.name)) is some(name) {
     fail Invalid { message: "two pipelines are named \"{name}\"" }
   }
 
-  document.pipelines.map(entry => entry.resolve() catch e {
+  written.pipelines.map(entry => resolve(entry) catch e {
     fail Invalid { message: "pipeline \"{entry.name}\": {e.message}" }
   })
 }
 
 fn first_repeated(names: [Name]) -> Text? {
+  claim (result is none) == every at, name in names {
+    every earlier in 0..at { names[earlier] != name }
+  }
+
   var seen = Set<Text>()
-  for name in names {
+  for at, name in names {
+    invariant every text: Text {
+      seen.has(text) == any earlier in 0..at { names[earlier] == text }
+    }
+
+    invariant every done in 0..at {
+      every earlier in 0..done { names[earlier] != names[done] }
+    }
+
     if not seen.add(name) { return name }
   }
 
@@ -48,15 +55,34 @@ fn first_repeated(names: [Name]) -> Text? {
 }
 
 // Puts the jobs and approvals in dependency order, and turns the names that link them into ids.
-fn PipelineEntry.resolve(self) -> Pipeline {
-  check_producers_exist(@jobs)
-  approval_names = Set.of(@approvals.map(approval => approval.name))
-  entries = in_dependency_order(@jobs + @approvals.map(approval => approval.as_job()))
+fn resolve(written: PipelineEntry) -> Pipeline {
+  claim if succeeds { describes(written, result) }
+
+  check_producers_exist(written.jobs)
+  approval_names = Set.of(written.approvals.map(approval => approval.name))
+  unordered = written.jobs + written.approvals.map(approval => as_job(approval))
+  entries = in_dependency_order(unordered)
+  jobs = to_jobs(entries, approval_names)
+  proof graph_has_the_entries(written, unordered, entries, approval_names, jobs)
+
+  Pipeline(written.name, jobs) catch e {
+    fail Invalid {
+      message: "\"{e.job}\" takes files from \"{e.producer}\", but doesn't depend on it",
+    }
+  }
+}
+
+fn to_jobs(entries: [JobEntry], approval_names: Set<Name>) -> List<Job> {
+  claim are_made_from(result, entries, approval_names)
 
   var ids = Map<Text, Size>()
-  for id, entry in entries { ids[entry.name] = id }
+  for id, entry in entries {
+    invariant every name, known in ids { known < id and entries[known].name == name }
 
-  jobs = entries.map(entry => Job {
+    ids[entry.name] = id
+  }
+
+  entries.map(entry => Job {
     name: entry.name,
     minutes: entry.minutes,
     is_approval: approval_names.has(entry.name),
@@ -65,12 +91,6 @@ fn PipelineEntry.resolve(self) -> Pipeline {
     produces: distinct(entry.produces),
     files_from: to_ids(entry.files_from else entry.needs, ids),
   })
-
-  Pipeline(@name, jobs) catch e {
-    fail Invalid {
-      message: "\"{e.job}\" takes files from \"{e.producer}\", but doesn't depend on it",
-    }
-  }
 }
 
 fn check_producers_exist(jobs: [JobEntry]) {
@@ -84,20 +104,39 @@ fn check_producers_exist(jobs: [JobEntry]) {
 }
 
 fn to_ids(names: [Name], ids: Map<Text, Size>) -> List<Size> {
+  claim every id in result {
+    any name in names { ids.get(name) == id }
+  }
+
+  claim every name in names {
+    any id in result { ids.get(name) == id }
+  }
+
   distinct(names).map(name => ids.get(name) else panic("unknown names were refused"))
 }
 
-fn ApprovalEntry.as_job(self) -> JobEntry {
-  JobEntry { name: @name, minutes: @minutes, needs: @needs, files_from: List<Name>() }
+fn as_job(approval: ApprovalEntry) -> JobEntry {
+  JobEntry {
+    name: approval.name,
+    minutes: approval.minutes,
+    needs: approval.needs,
+    files_from: List<Name>(),
+  }
 }
 
 fn distinct(names: [Name]) -> List<Text> {
+  claim are_same_names(result, names)
+
   var seen = Set<Text>()
   for name in names { seen.add(name) }
   seen.keys()
 }
 
 fn in_dependency_order(entries: [JobEntry]) -> List<JobEntry> {
+  claim if succeeds {
+    is_reordering(result, entries) and has_distinct_names(entries)
+  }
+
   names = entries.map(entry => entry.name)
   if first_repeated(names) is some(name) {
     fail Invalid { message: "two jobs or approvals are named \"{name}\"" }
@@ -112,7 +151,15 @@ fn in_dependency_order(entries: [JobEntry]) -> List<JobEntry> {
   }
 
   match graph.dependency_order(names, edges) {
-    :sorted(order) => order.map(name => by_name.get(name) else panic("the needs were checked"))
+    :sorted(order) => {
+      // The library makes no claim about its order, so this checks that no job was lost.
+      ordered = Set.of(order)
+      if order.size != names.size or not names.all(name => ordered.has(name)) {
+        panic("the order has each name once")
+      }
+
+      order.map(name => by_name.get(name) else panic("the needs were checked"))
+    }
     :cycle(ring) => {
       chain = (ring + [ring[0]]).map(name => "\"{name}\"").join(" needs ")
       fail Invalid { message: "the dependencies form a cycle: {chain}" }

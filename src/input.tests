@@ -23,6 +23,17 @@ test "jobs and approvals are put after what they need" {
   ]
 }
 
+test "a job keeps all its needs, even if the approval is the last of many" {
+  jobs = jobs_of(
+    `"jobs": [{"name": "a", "minutes": 1}, {"name": "b", "minutes": 1}, {"name": "c", "minutes": 1},`
+      + `{"name": "deploy", "minutes": 5, "needs": ["a", "b", "c", "ok"]}],`
+      + `"approvals": [{"name": "ok", "minutes": 30}]`
+  )
+
+  expect jobs.map(job => job.name).join(" ") == "a b c ok deploy"
+  expect jobs[4].needs == [0, 1, 2, 3]
+}
+
 test "a graph that couldn't have run is refused" {
   expect refusal_of_jobs(`{"name": "a", "minutes": 1, "needs": ["b"]}`)
     == `pipeline "shop": "a" needs "b", which isn't a job or an approval`

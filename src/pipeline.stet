@@ -50,6 +50,8 @@ pub fn Pipeline.new(take name: Text, take jobs: List<Job>) -> Pipeline {
     every other in 0..id { jobs[other].name != job.name }
   }
 
+  claim if succeeds { result.name == old name and result.jobs == old jobs }
+
   upstream = find_upstream(jobs)
   for id, job in jobs {
     if job.files_from.first_where(other => other >= id or not upstream[id].has(other))

@@ -1,0 +1,76 @@
+// What the input file says, and what it means for a graph of jobs to say the same.
+import json { Json }
+import ./pipeline { Job, Minutes, Pipeline }
+
+// Names are printed in the report, where a line break or an escape code could forge a line.
+pub type Name = Text
+  where not it.is_blank(), "can't be blank",
+    not it.chars.any(c => c.is_unsafe_to_print()), "can't have control characters"
+
+pub data Document { pipelines: List<PipelineEntry> }
+pub data PipelineEntry { name: Name, jobs: List<JobEntry>, approvals: List<ApprovalEntry> = [] }
+pub data ApprovalEntry { name: Name, minutes: Minutes, needs: List<Name> = [] }
+
+pub data JobEntry {
+  name: Name,
+  minutes: Minutes,
+  needs: List<Name> = [],
+  exclusive: List<Name> = [],
+  produces: List<Name> = [],
+  files_from: List<Name>?,  // If this is left out, it's the same as `needs`.
+}
+
+pub Document is Json
+
+// The graph has each of the entry's jobs and approvals, as it was written, and nothing else.
+pub spec fn describes(entry: PipelineEntry, pipeline: Pipeline) -> Bool {
+  pipeline.name == entry.name and has_the_entries(pipeline.jobs, entry)
+}
+
+pub spec fn has_the_entries(jobs: [Job], entry: PipelineEntry) -> Bool {
+  jobs.size == entry.jobs.size + entry.approvals.size
+    and (every written in entry.jobs {
+      any job in jobs { is_that_job(job, written, jobs) }
+    })
+    and (every written in entry.approvals {
+      any job in jobs { is_that_approval(job, written, jobs) }
+    })
+    and every job in jobs {
+      (any written in entry.jobs { is_that_job(job, written, jobs) })
+        or any written in entry.approvals { is_that_approval(job, written, jobs) }
+    }
+}
+
+pub spec fn is_that_job(job: Job, written: JobEntry, jobs: [Job]) -> Bool {
+  not job.is_approval
+    and job.name == written.name
+    and job.minutes == written.minutes
+    and are_ids_of(job.needs, written.needs, jobs)
+    and are_same_names(job.environments, written.exclusive)
+    and are_same_names(job.produces, written.produces)
+    and are_ids_of(job.files_from, written.files_from else written.needs, jobs)
+}
+
+pub spec fn is_that_approval(job: Job, written: ApprovalEntry, jobs: [Job]) -> Bool {
+  job.is_approval
+    and job.name == written.name
+    and job.minutes == written.minutes
+    and are_ids_of(job.needs, written.needs, jobs)
+    and job.environments.is_empty()
+    and job.files_from.is_empty()
+}
+
+pub spec fn are_ids_of(ids: [Size], names: [Name], jobs: [Job]) -> Bool {
+  (every id in ids {
+    id < jobs.size and any name in names { jobs[id].name == name }
+  })
+    and every name in names {
+      any id in ids { jobs[id].name == name }
+    }
+}
+
+pub spec fn are_same_names(kept: [Text], names: [Name]) -> Bool {
+  (every text in kept {
+    any name in names { name == text }
+  }) and every name in names { kept.has(name) }
+}
