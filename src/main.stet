@@ -2,7 +2,7 @@
 import cli
 import io
 import system
-import ./input
+import ./conversion
 import ./migration { Migration }
 import ./report
 import ./staged
@@ -18,15 +18,16 @@ Options is cli.Cli { input as "INPUT", output as "OUTPUT" }
 type Failure = invalid_input(Text) | cannot_start(Text) | write_failed(Text)
 
 fn run(options: Options) {
-  // Nothing is written unless every pipeline is valid.
-  claim before save(_, _) { input.read_pipelines returned _ }
+  // Nothing is written unless every pipeline is valid, and then it's what the input converts to.
+  claim before save(_, migrations) {
+    any io.Reader.read_all(_, _) returned source { conversion.converts(source, migrations) }
+  }
 
   source = io.reader(options.input.path()).read_all() catch e { fail Failure.cannot_start("{e}") }
-  pipelines = input.read_pipelines(source) catch e {
+  migrations = conversion.convert(source) catch e {
     fail Failure.invalid_input("{options.input}: {e.message}")
   }
 
-  migrations = pipelines.map(pipeline => Migration(pipeline))
   save(options, migrations) catch io.Error(e) { fail Failure.write_failed("{e}") }
   io.with_stdout(print => print(report.render(migrations))) catch e {
     fail Failure.write_failed("the pipelines were written, but the report is incomplete: {e}")

@@ -91,10 +91,10 @@ test "damaged input is refused or converted, and never crashes" (position: u16, 
   var source = copy example
   index = Int(position) % source.size
   if new_byte is some(byte) { source[index] = byte } else { source.truncate(index) }
-  pipelines = input.read_pipelines(source) catch e {
+  migrations = conversion.convert(source) catch e {
     expect not e.message.is_empty()
     return
   }
 
-  expect report.render(pipelines.map(pipeline => Migration(pipeline))).starts_with("Pipeline ")
+  expect report.render(migrations).starts_with("Pipeline ")
 }

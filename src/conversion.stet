@@ -1,0 +1,64 @@
+// Joins the proofs about the input file to those about the stages.
+part proofs/conversion
+
+import json
+import ./document {
+  Document, Name, PipelineEntry, describes, has_the_entries, is_that_approval, is_that_job,
+  are_ids_of,
+}
+import ./input
+import ./migration { Migration }
+import ./pipeline { Job, depends_on }
+import ./rules
+import ./staged { Stage }
+
+// Each pipeline in the source has its migration, in the same order.
+pub spec fn converts(source: [u8], migrations: [Migration]) -> Bool {
+  any written: Document {
+    json.means_strictly(json.unmarked(source), written)
+      and migrations.size == written.pipelines.size
+      and every at, entry in written.pipelines {
+        describes(entry, migrations[at].before)
+          and nothing_starts_early(entry, migrations[at].after.stages)
+      }
+  }
+}
+
+// This is the harm that matters most, such as a deployment before its approval. So it's stated
+// again in the two files' own words, with no graph between them.
+pub spec fn nothing_starts_early(entry: PipelineEntry, stages: [Stage]) -> Bool {
+  every at, stage in stages {
+    (every job in entry.jobs {
+      if has_step(stage, job.name) { all_ran_before(job.needs, at, stages) }
+    })
+      and every approval in entry.approvals {
+        if has_step(stage, approval.name) { all_ran_before(approval.needs, at, stages) }
+      }
+  }
+}
+
+pub spec fn all_ran_before(needs: [Name], at: Int, stages: [Stage]) -> Bool {
+  every need in needs {
+    any earlier in 0..min(at, stages.size) { has_step(stages[earlier], need) }
+  }
+}
+
+pub spec fn has_step(stage: Stage, name: Str) -> Bool {
+  (any step in stage.jobs { step.name == name })
+    or any step in stage.approvals { step.name == name }
+}
+
+pub fn convert(source: [u8]) -> List<Migration> {
+  claim if succeeds { converts(source, result) }
+
+  migrations = input.read_pipelines(source).map(pipeline => Migration(pipeline))
+  prove every migration in migrations {
+    every entry: PipelineEntry {
+      if describes(entry, migration.before) { nothing_starts_early(entry, migration.after.stages) }
+    }
+  } by {
+    written_needs_come_first(entry, migration)
+  }
+
+  migrations
+}

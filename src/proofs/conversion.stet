@@ -1,0 +1,51 @@
+// Why the rules about a graph hold of the names in the file that it was read from.
+part of conversion
+
+proof fn needs_of_one_job_come_first(migration: Migration, id: Int, needs: [Name], at: Int) {
+  spec jobs = migration.before.jobs
+  spec stages = migration.after.stages
+
+  require 0 <= id < jobs.size and 0 <= at < stages.size
+  require are_ids_of(jobs[id].needs, needs, jobs), has_step(stages[at], jobs[id].name)
+
+  claim all_ran_before(needs, at, stages)
+
+  prove rules.runs(stages[at], jobs[id])
+  prove every need in jobs[id].needs { depends_on(jobs, id, need) }
+  prove every need in jobs[id].needs {
+    any earlier in 0..at { has_step(stages[earlier], jobs[need].name) }
+  }
+}
+
+proof fn written_needs_come_first(entry: PipelineEntry, migration: Migration) {
+  spec jobs = migration.before.jobs
+  spec stages = migration.after.stages
+
+  require describes(entry, migration.before)
+
+  claim nothing_starts_early(entry, stages)
+
+  prove every at in 0..stages.size {
+    every job in entry.jobs {
+      every id in 0..jobs.size {
+        if is_that_job(jobs[id], job, jobs) and has_step(stages[at], job.name) {
+          all_ran_before(job.needs, at, stages)
+        }
+      }
+    }
+  } by {
+    needs_of_one_job_come_first(migration, id, job.needs, at)
+  }
+
+  prove every at in 0..stages.size {
+    every approval in entry.approvals {
+      every id in 0..jobs.size {
+        if is_that_approval(jobs[id], approval, jobs) and has_step(stages[at], approval.name) {
+          all_ran_before(approval.needs, at, stages)
+        }
+      }
+    }
+  } by {
+    needs_of_one_job_come_first(migration, id, approval.needs, at)
+  }
+}
