@@ -1,6 +1,7 @@
 // restage INPUT OUTPUT
 import cli
 import io
+import json
 import system
 import ./conversion
 import ./migration { Migration }
@@ -23,6 +24,11 @@ fn run(options: Options) {
     any io.Reader.read_all(_, _) returned source { conversion.converts(source, migrations) }
   }
 
+  // The report is only printed for the migrations that were saved.
+  claim before report.render(reported) {
+    any save(_, saved) returned _ { identical(saved, reported) }
+  }
+
   source = io.reader(options.input.path()).read_all() catch e { fail Failure.cannot_start("{e}") }
   migrations = conversion.convert(source) catch e {
     fail Failure.invalid_input("{options.input}: {e.message}")
@@ -35,13 +41,25 @@ fn run(options: Options) {
 }
 
 fn save(options: Options, migrations: [Migration]) {
+  // The output is the JSON of each migration's stages, in order, and of nothing else.
+  claim before write_output(_, contents) {
+    any document: staged.Document {
+      json.means(contents, document)
+        and document.pipelines == migrations.map(migration => migration.after)
+    }
+  }
+
+  claim if succeeds { write_output returned _ }
+
   if io.is_same_file(options.input.path(), options.output.path()) {
     fail Failure.cannot_start("the output would overwrite the input")
   }
 
-  contents = staged.to_json(migrations.map(migration => migration.after))
-  io.save_or_print(options.output.path(), add => add(contents))
+  document = staged.Document { pipelines: migrations.map(migration => migration.after) }
+  write_output(options.output.path(), staged.to_json(document))
 }
+
+fn write_output(path: Path, contents: Str) { io.save_or_print(path, add => add(contents)) }
 
 // Prints the message on standard error, with any control characters escaped, and returns the code.
 fn report_error(exit_code: u8, message: Str) -> u8 {

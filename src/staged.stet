@@ -20,12 +20,14 @@ pub data JobStep {
 
 pub data ApprovalStep { name: Text, minutes: Minutes }
 
-data Document { pipelines: List<StagedPipeline> }
+pub data Document { pipelines: List<StagedPipeline> }
 
-Document is Json
+pub Document is Json
 
-pub fn to_json(take pipelines: List<StagedPipeline>) -> Text {
-  json.pretty(json.encode(Document { pipelines })) + "\n"
+pub fn to_json(document: Document) -> Text {
+  claim json.means(result, document)
+
+  json.pretty(json.encode(document)) + "\n"
 }
 
 pub fn build(pipeline: Pipeline, stage_of: [Size]) -> StagedPipeline {
