@@ -1,8 +1,8 @@
 #!/usr/bin/env python3
 """Converts random pipelines with the built program, and replays what it wrote against the input.
 
-This covers what the proofs don't: reading names from JSON in any order, writing the JSON, printing
-the report, and finishing at a size far beyond that of a real pipeline.
+This covers what the proofs don't: that valid input is accepted, the names of the JSON's fields,
+printing the report, and finishing at a size far beyond that of a real pipeline.
 """
 import json
 import os
@@ -10,14 +10,24 @@ import random
 import re
 import subprocess
 
+FILES = ["app", "log", "docs", 'a "b"\\c', "größe"]
+ENVIRONMENTS = ["staging", "live", "db", "cdn", "queue"]
+
 
 def random_pipeline(seed, size, reach):
-    """Each job needs up to three of the `reach` jobs before it, and they're listed in any order."""
+    """Each job needs some of the `reach` jobs before it, and they're listed in any order."""
     rng = random.Random(seed)
+
+    def some_of(choices, usual_count):
+        """A tenth of the lists may be long, and a tenth have a name twice."""
+        count = rng.randint(0, 20) if rng.random() < 0.1 else usual_count
+        chosen = rng.sample(choices, min(len(choices), count))
+        return chosen + chosen[:1] if rng.random() < 0.1 else chosen
+
     jobs, approvals, upstream = [], [], {}
     for number in range(size):
         nearby = list(upstream)[max(number - reach, 0):]
-        needs = rng.sample(nearby, min(len(nearby), rng.randint(0, 3)))
+        needs = some_of(nearby, rng.randint(0, 3))
         is_approval = rng.random() < 0.1
         name = f"gate{number}" if is_approval else f"job{number}"
         upstream[name] = set(needs).union(*(upstream[need] for need in needs))
@@ -25,15 +35,19 @@ def random_pipeline(seed, size, reach):
         if is_approval:
             approvals.append(entry)
             continue
-        entry["produces"] = rng.sample(["app", "log"], rng.randint(0, 2))
-        entry["exclusive"] = rng.sample(["staging", "live", "db"], rng.choice([0, 0, 0, 1, 2]))
+        entry["produces"] = some_of(FILES, rng.randint(0, 2))
+        entry["exclusive"] = some_of(ENVIRONMENTS, rng.choice([0, 0, 0, 1, 2]))
         if rng.random() < 0.4:
             producers = sorted(other for other in upstream[name] if other.startswith("job"))
-            entry["files_from"] = rng.sample(producers, min(len(producers), rng.randint(0, 2)))
+            entry["files_from"] = some_of(producers, rng.randint(0, 2))
         jobs.append(entry)
     rng.shuffle(jobs)
     rng.shuffle(approvals)
     return {"name": f"pipeline{seed}", "jobs": jobs, "approvals": approvals}, upstream
+
+
+def distinct(items):
+    return list(dict.fromkeys(items))
 
 
 def names(entries):
@@ -64,13 +78,14 @@ def check_stages(old, upstream, stages):
             job = before[step["name"]]
             expected = [
                 (producer, file)
-                for producer in job.get("files_from", job["needs"])
-                for file in before[producer].get("produces", [])
+                for producer in distinct(job.get("files_from", job["needs"]))
+                for file in distinct(before[producer].get("produces", []))
             ]
             assert files(step["receives"]) == expected and set(expected) <= available
-            assert step["produces"] == job["produces"] and step["exclusive"] == job["exclusive"]
+            assert step["produces"] == distinct(job["produces"])
+            assert step["exclusive"] == distinct(job["exclusive"])
             handed_on.update((job["name"], file) for file in job["produces"])
-            environments += job["exclusive"]
+            environments += distinct(job["exclusive"])
         assert len(set(environments)) == len(environments)
         finished.update(names(steps(stage)))
         available = handed_on
