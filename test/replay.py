@@ -7,7 +7,6 @@ printing the report, and finishing at a size far beyond that of a real pipeline.
 import json
 import os
 import random
-import re
 import subprocess
 
 FILES = ["app", "log", "docs", 'a "b"\\c', "größe"]
@@ -91,30 +90,149 @@ def check_stages(old, upstream, stages):
         available = handed_on
 
 
-def check_report(upstream, stages, report):
-    total = sum(max(step["minutes"] for step in steps(stage)) for stage in stages)
-    assert f"After:  {total:,} minute" in report
-    expected, earlier = {}, set()
-    for stage in stages:
-        for name in names(steps(stage)):
-            for blocker in earlier - upstream[name]:
-                expected.setdefault(blocker, set()).add(name)
-        earlier.update(names(steps(stage)))
-    lines = re.findall(r"^  (\S+) blocks (.*)$", report, re.MULTILINE)
-    assert {blocker: set(blocked.split(", ")) for blocker, blocked in lines} == expected
+def in_turn_order(old):
+    """The input's order, with each one's needs moved ahead of it."""
+    by_name, ordered = {entry["name"]: entry for entry in steps(old)}, {}
+
+    def visit(name):
+        if name not in ordered:
+            for need in by_name[name]["needs"]:
+                visit(need)
+            ordered[name] = by_name[name]
+
+    for name in by_name:
+        visit(name)
+    return ordered
+
+
+def earliest_stages(entries):
+    stage_of, taken = {}, set()
+    for name, entry in entries.items():
+        stage = max((stage_of[need] + 1 for need in entry["needs"]), default=1)
+        while any((stage, environment) in taken for environment in entry.get("exclusive", [])):
+            stage += 1
+        stage_of[name] = stage
+        taken.update((stage, environment) for environment in entry.get("exclusive", []))
+    return stage_of
+
+
+def old_starts(entries):
+    """Runs the old service, and moves its clock on whenever no job can start."""
+    starts, ends, free_at, now = {}, {}, {}, 0
+    while len(starts) < len(entries):
+        startable = [
+            (max((ends[need] for need in entry["needs"]), default=0), turn, name)
+            for turn, (name, entry) in enumerate(entries.items())
+            if name not in starts
+            and all(need in ends and ends[need] <= now for need in entry["needs"])
+            and all(free_at.get(used, 0) <= now for used in entry.get("exclusive", []))
+        ]
+        if not startable:
+            now = min(end for end in ends.values() if end > now)
+            continue
+        _, _, name = min(startable)
+        starts[name], ends[name] = now, now + entries[name]["minutes"]
+        free_at.update((used, ends[name]) for used in entries[name].get("exclusive", []))
+    return starts
+
+
+def stage_lengths(entries, stage_of):
+    lengths = [0] * max(stage_of.values(), default=0)
+    for name, stage in stage_of.items():
+        lengths[stage - 1] = max(lengths[stage - 1], entries[name]["minutes"])
+    return lengths
+
+
+def counted(number, noun):
+    return f"{number:,} {noun}" + ("" if number == 1 else "s")
+
+
+def expected_report(old, upstream, stages):
+    """Returns each section's title and lines, as the input and the written stages imply them."""
+    entries, approvals = in_turn_order(old), set(names(old["approvals"]))
+    stage_of = {step["name"]: at for at, stage in enumerate(stages, 1) for step in steps(stage)}
+    in_order = sorted(entries, key=stage_of.get)
+    earliest, starts = earliest_stages(entries), old_starts(entries)
+    lengths = stage_lengths(entries, stage_of)
+
+    before = max((starts[name] + entries[name]["minutes"] for name in entries), default=0)
+    after, unshifted = sum(lengths), sum(stage_lengths(entries, earliest))
+    assert after <= unshifted
+    summary = [
+        f"Before: {counted(before, 'minute')}",
+        f"After: {counted(after, 'minute')} in {counted(len(stages), 'stage')}",
+        f"{'Added' if after >= before else 'Saved'}: {counted(abs(after - before), 'minute')}",
+    ]
+    if after < unshifted:
+        saved = counted(unshifted - after, "minute")
+        summary.append(f"Without shifting jobs, it would take {saved} more.")
+
+    schedule = ["Stage Job Minutes Old start New start Added wait"] if entries else []
+    failures, waits = [], []
+    for name in in_order:
+        stage, start = stage_of[name], sum(lengths[:stage_of[name] - 1])
+        label = f"{name} (approval)" if name in approvals else name
+        times = f"{entries[name]['minutes']} {starts[name]} {start} {start - starts[name]}"
+        shift = "" if stage == earliest[name] else f" shifted from stage {earliest[name]}"
+        schedule.append(f"{stage} {label} {times}{shift}")
+        later = [other for other in in_order if stage_of[other] > stage]
+        if blocked := [other for other in later if name not in upstream[other]]:
+            (waits if name in approvals else failures).append(f"{name} blocks {', '.join(blocked)}")
+
+    carriers = {}
+    for at, stage in enumerate(stages, 1):
+        for file in files(stage["carry"]):
+            carriers.setdefault(file, []).append(at)
+    carried = [
+        f"{file} from {producer}, through "
+        + (f"stage {span[0]}" if len(span) == 1 else f"stages {span[0]} to {span[-1]}")
+        for (producer, file), span in carriers.items()
+    ]
+
+    return [
+        (f"Pipeline {old['name']}", summary),
+        ("Schedule", schedule),
+        ("Files carried", carried),
+        ("Failures that would now block unrelated work", failures),
+        ("Approvals that would now block unrelated work, until they're given", waits),
+    ]
+
+
+def expected_locks(pipelines):
+    users = {}
+    for old in pipelines:
+        entries = in_turn_order(old).values()
+        for environment in distinct(used for job in entries for used in job.get("exclusive", [])):
+            users.setdefault(environment, []).append(old["name"])
+    lines = [f"{used} is used by {', '.join(by)}" for used, by in users.items() if len(by) > 1]
+    return "Environments that still need a lock between pipelines", lines
+
+
+def check_report(sections, printed):
+    """Compares every line, but not the spaces that line up its columns."""
+    expected = [line for title, lines in sections if lines for line in [title, *lines, ""]]
+    for line, expected_line in zip(printed.split("\n"), expected, strict=True):
+        assert " ".join(line.split()) == expected_line, (line, expected_line)
+
+
+def convert():
+    printed = subprocess.check_output([os.environ["PROGRAM"], "old.json", "new.json"])
+    with open("new.json", encoding="utf-8") as file:
+        return json.load(file)["pipelines"], printed.decode()
 
 
 def convert_and_check(cases):
+    pipelines = [old for old, _ in cases]
     with open("old.json", "w") as file:
-        json.dump({"pipelines": [old for old, _ in cases]}, file)
-    printed = subprocess.check_output([os.environ["PROGRAM"], "old.json", "new.json"], text=True)
-    with open("new.json") as file:
-        written = json.load(file)["pipelines"]
-    reports = printed.split("Pipeline ")[1:]
-    for (old, upstream), new, report in zip(cases, written, reports, strict=True):
+        json.dump({"pipelines": pipelines}, file)
+    written, printed = convert()
+    assert convert() == (written, printed), "a second run gave another answer"
+    sections = []
+    for (old, upstream), new in zip(cases, written, strict=True):
         assert new["name"] == old["name"]
         check_stages(old, upstream, new["stages"])
-        check_report(upstream, new["stages"], report)
+        sections += expected_report(old, upstream, new["stages"])
+    check_report(sections + [expected_locks(pipelines)], printed)
 
 
 convert_and_check([random_pipeline(seed, size=seed % 40, reach=seed % 23) for seed in range(300)])

@@ -32,5 +32,9 @@ test ! -e newer.json
 expect_exit 2 "$PROGRAM" missing new.json
 expect_text err 'no such file or folder'
 
+expect_exit 3 sh -c '"$PROGRAM" old.json unreported.json > /dev/full'
+expect_text err 'the report is incomplete'
+expect_text unreported.json '"stages"'
+
 expect_exit 0 "$PROGRAM" --help
 expect_text out usage
