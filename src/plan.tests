@@ -63,7 +63,7 @@ test "an environment goes to the less urgent job, if the other fits in a later s
   stage_of = choose_stages(pipeline)
   expect stage_of == [0, 1, 1, 2, 3, 3, 2]
   expect timing.in_stages(pipeline.jobs, stage_of).total == 138
-  expect best_possible(pipeline.jobs) == 138
+  expect best_possible(pipeline.jobs) == time_and_waiting(pipeline, stage_of)
 }
 
 test "proposals are safe as they stand, and no stage is empty" (seed: u64, size: u8) {
@@ -75,22 +75,24 @@ test "proposals are safe as they stand, and no stage is empty" (seed: u64, size:
 }
 
 // Tries every set of jobs as the last stage of every set of jobs. Each set is a mask of bits.
-fn best_possible(jobs: [Job]) -> Int? {
+// Returns the least total time, and the least waiting that a plan with that time can have.
+fn best_possible(jobs: [Job]) -> (Int, Int)? {
   members = List.filled_by(1 << jobs.size, set => {
     List.filled_by(jobs.size, id => id).filter(id => ((set >> id) & 1) == 1)
   })
 
-  var best: List<Int?> = [0]
+  var best: List<(Int, Int)?> = [(0, 0)]
   for done in 1..members.size {
-    var totals = List<Int>()
+    var totals = List<(Int, Int)>()
     for before in 0..done {
       if (before & done) != before { continue }
-      so_far = best[before] else continue
+      (so_far, waiting) = best[before] else continue
       stage = members[done - before]
       if not stage.all(id => jobs[id].needs.all(need => members[before].has(need))) { continue }
       environments = stage.flat_map(id => jobs[id].environments)
       if Set.of(environments).size < environments.size { continue }
-      totals.push(so_far + (try stage.map(id => jobs[id].minutes).max()))
+      length = Int(try stage.map(id => jobs[id].minutes).max())
+      totals.push((so_far + length, waiting + length * (jobs.size - members[done].size)))
     }
 
     best.push(totals.min())
@@ -99,21 +101,25 @@ fn best_possible(jobs: [Job]) -> Int? {
   best[members.size - 1]
 }
 
-test "these small pipelines get the best possible time" {
+fn time_and_waiting(pipeline: Pipeline, stage_of: [Size]) -> (Int, Int) {
+  timeline = timing.in_stages(pipeline.jobs, stage_of)
+  (timeline.total, timeline.starts.sum())
+}
+
+test "these small pipelines get the best possible time, and then the least waiting" {
   for seed in 0..200 {
     pipeline = random_pipeline(u64(seed), 8)
-    total = timing.in_stages(pipeline.jobs, choose_stages(pipeline)).total
-    expect best_possible(pipeline.jobs) == total
+    expect best_possible(pipeline.jobs) == time_and_waiting(pipeline, choose_stages(pipeline))
   }
 }
 
-test "small pipelines whose jobs compete for environments get the best possible time" {
+test "small pipelines whose jobs compete for environments get the best possible plan too" {
   set_time_limit(120s)
   var missed = List<Int>()
   for seed in 0..1000 {
     pipeline = crowded_pipeline(u64(seed), 7)
-    total = timing.in_stages(pipeline.jobs, choose_stages(pipeline)).total
-    if best_possible(pipeline.jobs) != total { missed.push(seed) }
+    found = time_and_waiting(pipeline, choose_stages(pipeline))
+    if best_possible(pipeline.jobs) != found { missed.push(seed) }
   }
 
   expect missed == []
@@ -122,6 +128,29 @@ test "small pipelines whose jobs compete for environments get the best possible 
 test "the search's lower bound is never above the best possible time" (seed: u64) {
   jobs = crowded_pipeline(seed, 7).jobs
   ready = List.filled_by(jobs.size, id => Size(id)).filter(id => jobs[id].needs.is_empty())
-  best = best_possible(jobs) else panic("every pipeline has a plan")
+  (best, _) = best_possible(jobs) else panic("every pipeline has a plan")
   expect Outlook(jobs).minutes_left(jobs, BitSet(), ready) <= best
+}
+
+test "jobs only leave their earliest stages if that saves time or waiting" {
+  for seed in 0..200 {
+    pipeline = random_pipeline(u64(seed), 8)
+    (chosen, earliest) = (choose_stages(pipeline), place_earliest(pipeline))
+    expect chosen == earliest
+      or time_and_waiting(pipeline, chosen) < time_and_waiting(pipeline, earliest)
+  }
+}
+
+// The best times of these aren't known. The limit is what the search reaches today, so that a
+// change that makes it worse is noticed.
+test "larger pipelines get no slower than they were" {
+  set_time_limit(120s)
+  var total = 0
+  for seed in 0..3 {
+    for pipeline in [random_pipeline(u64(seed), 100), crowded_pipeline(u64(seed), 100)] {
+      total += timing.in_stages(pipeline.jobs, choose_stages(pipeline)).total
+    }
+  }
+
+  expect total <= 6232
 }
