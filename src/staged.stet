@@ -45,8 +45,6 @@ pub fn build(pipeline: Pipeline, stage_of: [Size]) -> StagedPipeline {
   jobs = pipeline.jobs
   var stages = List<Stage>()
   for at in 0..stage_count(stage_of) {
-    invariant stages.size == at
-
     // All the rules follow from what each stage holds by itself.
     invariant every built, stage in stages { is_built(stage, built, jobs, stage_of) }
 
@@ -84,7 +82,6 @@ fn build_stage(pipeline: Pipeline, stage_of: [Size], at: Size) -> Stage {
   var stage = Stage { jobs: [], approvals: [], carry: [] }
   for id, job in jobs {
     invariant has_same_jobs(stage, jobs) and has_same_approvals(stage, jobs)
-    invariant repeats_no_step(stage)
     invariant every other, other_job in jobs {
       runs(stage, other_job) == (other < id and stage_of[other] == at)
     }

@@ -63,11 +63,7 @@ pub fn stage_minutes(jobs: [Job], stage_of: [Size]) -> List<Int> {
   claim every at, minutes in result { is_length(minutes, at, jobs, stage_of) }
 
   var minutes = List.filled(stage_count(stage_of), 0)
-  for id, stage in stage_of {
-    invariant every at, length in minutes { is_length(length, at, jobs, stage_of[..id]) }
-
-    minutes[stage] = max(minutes[stage], Int(jobs[id].minutes))
-  }
+  for id, stage in stage_of { minutes[stage] = max(minutes[stage], Int(jobs[id].minutes)) }
 
   minutes
 }

@@ -25,6 +25,7 @@ proof fn written_needs_come_first(entry: PipelineEntry, migration: Migration) {
 
   claim nothing_starts_early(entry, stages)
 
+  // Each of the file's jobs is one of the graph's, which waits for the same names.
   prove every at in 0..stages.size {
     every job in entry.jobs {
       every id in 0..jobs.size {
@@ -37,6 +38,7 @@ proof fn written_needs_come_first(entry: PipelineEntry, migration: Migration) {
     needs_of_one_job_come_first(migration, id, job.needs, at)
   }
 
+  // So is each of its approvals.
   prove every at in 0..stages.size {
     every approval in entry.approvals {
       every id in 0..jobs.size {

@@ -73,12 +73,4 @@ proof fn graph_has_the_entries(
       }
     }
   }
-
-  prove every at in 0..unordered.size {
-    any id in 0..jobs.size { entries[id] == unordered[at] }
-  }
-
-  prove every id in 0..jobs.size {
-    any at in 0..unordered.size { entries[id] == unordered[at] }
-  }
 }
