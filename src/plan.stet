@@ -9,6 +9,8 @@ pub fn choose_stages(pipeline: Pipeline) -> List<Size> {
   claim is_safe(pipeline.jobs, result)
   claim timing.in_stages(pipeline.jobs, result).total
     <= timing.in_stages(pipeline.jobs, place_earliest(pipeline)).total
+  claim result == place_earliest(pipeline)
+    or cost(pipeline, result) < cost(pipeline, place_earliest(pipeline))
 
   earliest = place_earliest(pipeline)
   shifted = place(pipeline, search.propose(pipeline.jobs))
