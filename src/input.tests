@@ -25,7 +25,8 @@ test "jobs and approvals are put after what they need" {
 
 test "a job keeps all its needs, even if the approval is the last of many" {
   jobs = jobs_of(
-    `"jobs": [{"name": "a", "minutes": 1}, {"name": "b", "minutes": 1}, {"name": "c", "minutes": 1},`
+    `"jobs": [{"name": "a", "minutes": 1}, {"name": "b", "minutes": 1},`
+      + `{"name": "c", "minutes": 1},`
       + `{"name": "deploy", "minutes": 5, "needs": ["a", "b", "c", "ok"]}],`
       + `"approvals": [{"name": "ok", "minutes": 30}]`
   )
