@@ -15,6 +15,7 @@
 5. Jobs that share an exclusive environment never share a stage.
 6. Shifting jobs never makes a pipeline slower.
 7. The report names every failure that would now block unrelated work, and no others.
+8. The report's new times and stages are those of the pipelines that are written.
 
 ## Other rules
 - Of the plans that the search finds, the one with the shortest total time is chosen, and then the one with the least waiting summed over all jobs. The search's effort is limited, so a quicker plan may exist. The chosen one may have more stages than the fewest possible. The same input always gives the same stages.

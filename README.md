@@ -31,12 +31,29 @@ The file is `{"pipelines": [...]}`, and each pipeline has a `name` and its `stag
 A file in `receives` or `carry` is `{"name": "shop.tar", "from": "build"}`, so two jobs' files of one name stay apart.
 
 ## What's proved, and what's tested
-These are proved for every pipeline once it has been read, of the stages before they're turned into JSON (src/rules.stet):
+### Proved
+These hold of every input that's accepted, from the bytes that are read to the JSON that's handed over to be saved:
 
-- Every job and approval is in exactly one stage, which is later than all that it depends on, directly or not. So no job escapes an approval.
-- Every job keeps its duration, environments and produced files, and receives exactly the same files from the same producers. Each file that a stage receives or carries is handed on by the stage before.
+- The output has each of the input's pipelines, by the same name and in the same order, and no others.
+- Every job and approval is written exactly once, with its own minutes, and no other is.
+- Each is in a later stage than all that the file says it needs, directly or not. So no job escapes an approval.
+- Every job keeps its environments and produced files, and receives exactly the same files from the same producers. Each file that a stage receives or carries is handed on by the stage before.
 - Jobs that share an exclusive environment never share a stage.
+- Shifting never makes the stages take longer than putting each job in its earliest safe stage.
 
-Two things behind the report are proved too. The list of what a failure newly blocks has exactly the jobs and approvals in later stages that don't depend on it. And the chosen stages take no longer than putting each job in its earliest safe stage, by the program's own timing.
+The report is made from the stages that were saved, and two things behind it are proved:
 
-The rest is only tested: reading and refusing input, writing the JSON, the timing (against a minute-by-minute model), printing the report, and that no step is repeated or needless. The tests go up to 1,000 jobs in a pipeline. The search for quick stages is a heuristic: it matches an exhaustive search on 200 pipelines of 8 jobs, and on 1,000 of 7 jobs that compete for environments. It can miss the best on others, above all on large ones, and nothing bounds by how much.
+- The new total and each job's new start add up the longest step of each stage that they wait for.
+- The list of what a failure newly blocks has exactly the jobs and approvals in later stages that don't depend on it.
+
+src/document.stet ties the input to a graph, src/rules.stet ties the graph to the stages, and src/conversion.stet and src/main.stet join them. The proofs are about runs that finish, so they don't rule out a crash or a wrong refusal.
+
+### Checked on every run
+A library puts the jobs in dependency order, and isn't proved to. If its answer lost or repeated a job, or put one before its needs, the program would stop before it wrote anything.
+
+### Only tested
+- That valid input is accepted, and invalid input is refused with the right message and exit code.
+- That the JSON's fields have the names and defaults above, and that the file is saved whole and never over the input.
+- That no stage is empty, no file is listed twice, and none is carried needlessly.
+- The old times, against a minute-by-minute model, and all of the report's text, including which numbers and lists it prints. test/replay.py compares each line with a model's, for up to 1,000 jobs in a pipeline.
+- How quick the stages are. The search is a heuristic. It matches an exhaustive search, in time and then in waiting, on 200 pipelines of 8 jobs and on 1,000 of 7 jobs that compete for environments. It can miss the best on others, above all on large ones, and nothing bounds by how much.
