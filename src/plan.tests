@@ -66,6 +66,19 @@ test "an environment goes to the less urgent job, if the other fits in a later s
   expect best_possible(pipeline.jobs) == time_and_waiting(pipeline, stage_of)
 }
 
+test "a quick job gets a stage to itself, even if many slow ones could start with it" {
+  var jobs: List<Job> = [
+    Job { name: "build", minutes: 2 },
+    Job { name: "test", minutes: 90, needs: [0] },
+  ]
+
+  for minutes in 50..90 {
+    jobs.push(Job { name: "scan{minutes}", minutes: u32(minutes) })
+  }
+
+  expect timing.stage_minutes(jobs, choose_stages(Pipeline("shop", jobs))) == [2, 90]
+}
+
 test "proposals are safe as they stand, and no stage is empty" (seed: u64, size: u8) {
   pipeline = each(random_pipeline(seed, size % 13), crowded_pipeline(seed, size % 13))
   proposed = search.propose(pipeline.jobs)
