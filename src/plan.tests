@@ -1,7 +1,7 @@
 import bitset { BitSet }
 import ./outlook { Outlook }
 import ./pipeline { Job }
-import ./samples { crowded_pipeline, random_pipeline }
+import ./samples { crowded_pipeline, random_pipeline, wide_pipeline }
 
 test "a slow job that nothing needs moves beside another slow one" {
   pipeline = Pipeline("shop", [
@@ -133,6 +133,29 @@ test "small pipelines whose jobs compete for environments get the best possible 
     pipeline = crowded_pipeline(u64(seed), 7)
     found = time_and_waiting(pipeline, choose_stages(pipeline))
     if best_possible(pipeline.jobs) != found { missed.push(seed) }
+  }
+
+  expect missed == []
+}
+
+test "pipelines with dozens of jobs ready at once get the best possible time" {
+  var missed = List<Int>()
+  for seed in 0..60 {
+    planted = wide_pipeline(u64(seed), 30 + seed)
+    (found, _) = time_and_waiting(planted.pipeline, choose_stages(planted.pipeline))
+    if found != planted.minutes { missed.push(seed) }
+  }
+
+  expect missed == []
+}
+
+test "with too many ready jobs to try them all, the time is within 5% of the best" {
+  set_time_limit(120s)
+  var missed = List<Int>()
+  for seed in 0..10 {
+    planted = wide_pipeline(u64(seed), 400)
+    (found, _) = time_and_waiting(planted.pipeline, choose_stages(planted.pipeline))
+    if 100 * found > 105 * planted.minutes { missed.push(seed) }
   }
 
   expect missed == []

@@ -63,3 +63,35 @@ pub fn crowded_pipeline(seed: u64, job_count: Size) -> Pipeline {
 
   Pipeline("crowded", jobs)
 }
+
+// A pipeline that was made to fit stages that take `minutes` in all.
+pub data Planted { pipeline: Pipeline, minutes: Int }
+
+// A chain sets the lengths of some quick stages and a slow one. Most of the other jobs are made for
+// the slow stage but could start sooner, so dozens of durations are ready at once.
+pub fn wide_pipeline(seed: u64, job_count: Size) -> Planted {
+  var rng = random.new(seed), jobs = List<Job>(), stage_of = List<Int>()
+  var lengths = List.filled_by(2 + rng.below(4), _ => 1 + rng.below(8))
+  slow_stage = 1 + rng.below(lengths.size - 1)
+  lengths[slow_stage] = 120
+  for stage, length in lengths {
+    var job = Job { name: "link{stage}", minutes: Minutes(length) }
+    if stage > 0 { job.needs.push(stage - 1) }
+    jobs.push(job)
+    stage_of.push(stage)
+  }
+
+  spread = 1 + rng.below(120)
+  for id in lengths.size..job_count {
+    stage = if rng.chance(0.9) { slow_stage } else { rng.below(lengths.size) }
+    minutes = lengths[stage] - rng.below(min(spread, lengths[stage]))
+    var job = Job { name: "job{id}", minutes: Minutes(minutes) }
+    need = rng.below(id)
+    if stage_of[need] < stage { job.needs.push(need) }
+    if rng.chance(0.3) { job.environments.push("sandbox{id}") }
+    jobs.push(job)
+    stage_of.push(stage)
+  }
+
+  Planted { pipeline: Pipeline("wide", jobs), minutes: lengths.sum() }
+}
