@@ -14,7 +14,8 @@ const work_budget = 400_000_000
 
 data Effort {
   drafts: Size,   // This many are kept for each number of placed jobs.
-  choices: Size,  // This many next stages are tried for each draft.
+  leaders: Size,  // About this many jobs are tried as the longest of a draft's next stage.
+  choices: Size,  // Swaps add to a draft's next stages until it has this many.
   swaps: Size,    // This many swaps may be tried to find them, since most lead to a known stage.
 }
 
@@ -22,7 +23,8 @@ fn effort_for(jobs: [Job]) -> Effort {
   graph_size = jobs.sum(job => 1 + job.needs.size + job.environments.size)
   tries = work_budget / (1 + jobs.size * graph_size)
   choices = tries.clamp(4, 32)
-  Effort { drafts: (tries / choices).clamp(1, 100), choices, swaps: 4 * choices }
+  drafts = (tries / choices).clamp(1, 100)
+  Effort { drafts, leaders: max(choices, tries / drafts), choices, swaps: 4 * choices }
 }
 
 // The first stages of a plan.
@@ -80,18 +82,42 @@ fn Search.ready_after(self, placed: BitSet) -> List<Size> {
 // Jobs that can run side by side. The longest of them takes `length` minutes.
 data Group { members: BitSet, length: Minutes }
 
-// Tries each ready job as the longest of the next stage, or an even spread if there are too many.
 fn Search.next_stages(self, draft: Draft) -> List<Group> {
-  var leaders = draft.ready.sorted_by(id => -Int(@jobs[id].minutes))
-  leaders.dedup_by(id => (@jobs[id].minutes, @jobs[id].environments[..]))
-  count = min(leaders.size, @effort.choices)
   var stages = List<Group>()
-  for pick in 0..count {
-    leader = leaders[pick * leaders.size / count]
+  for leader in @choose_leaders(draft.ready) {
     add_if_new(edit stages, @fill(leader, draft.ready, @jobs[leader].minutes))
   }
 
   stages
+}
+
+// The jobs to try as the longest of the next stage. If there are too many, those that are nearly as
+// long as another are left out, since the other's stage has time for them and wastes little.
+fn Search.choose_leaders(self, ready: [Size]) -> List<Size> {
+  var longest_first = ready.sorted_by(id => -Int(@jobs[id].minutes))
+  longest_first.dedup_by(id => (@jobs[id].minutes, @jobs[id].environments[..]))
+  if longest_first.size <= @effort.leaders { return longest_first }
+
+  var gap = 1, leaders = @spaced_by(gap, longest_first)
+  while leaders.size > @effort.leaders {
+    gap += gap.ceil_div(8)
+    leaders = @spaced_by(gap, longest_first)
+  }
+
+  // Even a little waste beside the most urgent job is likely to add to the total.
+  leaders.push_unique(ready[0])
+  leaders
+}
+
+// Keeps the first job, and each that's at least `gap` minutes shorter than the last one kept.
+fn Search.spaced_by(self, gap: Int, longest_first: [Size]) -> List<Size> {
+  var kept = List<Size>()
+  for id in longest_first {
+    if kept.last() is some(last) and @jobs[last].minutes - @jobs[id].minutes < gap { continue }
+    kept.push(id)
+  }
+
+  kept
 }
 
 // After `first`, this takes each candidate that's short enough and whose environments are free.
