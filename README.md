@@ -41,6 +41,8 @@ These hold of every input that's accepted, from the bytes that are read to the J
 - Jobs that share an exclusive environment never share a stage.
 - Shifting never makes the stages take longer than putting each job in its earliest safe stage.
 
+Only the output is ever written, and only after the system has said that it isn't the input. If the write fails, the exit code isn't 0.
+
 The report is made from the stages that were saved, and two things behind it are proved:
 
 - The new total and each job's new start add up the longest step of each stage that they wait for.
@@ -53,7 +55,7 @@ A library puts the jobs in dependency order, and isn't proved to. If its answer 
 
 ### Only tested
 - That valid input is accepted, and invalid input is refused with the right message and exit code.
-- That the JSON's fields have the names and defaults above, and that the file is saved whole and never over the input.
+- That the JSON's fields have the names and defaults above, and that the file is saved whole.
 - That no stage is empty, no file is listed twice, and none is carried needlessly.
 - The old times, against a minute-by-minute model, and all of the report's text, including which numbers and lists it prints. test/replay.py compares each line with a model's, for up to 1,000 jobs in a pipeline.
 - How quick the stages are. The search is a heuristic. It matches an exhaustive search, in time and then in waiting, on 200 pipelines of 8 jobs and on 1,000 of 7 jobs that compete for environments. Of wide pipelines that were made to fit known stages, it finds the best time for 60 of 30 to 89 jobs, and comes within 5% for 10 of 400 jobs. It can miss the best on others, above all on large ones, and nothing bounds by how much.

@@ -18,10 +18,19 @@ Options is cli.Cli { input as "INPUT", output as "OUTPUT" }
 
 type Failure = invalid_input(Text) | cannot_start(Text) | write_failed(Text)
 
+// Nothing else can change a file, or write the output without `save`'s checks.
+claim never uses files except [files.read, write_output]
+claim never uses write_output except [save]
+claim never uses save except [run]
+
 fn run(options: Options) {
+  claim before io.reader(path) { path == options.input.path() }
+  claim if succeeds { save returned _ }
+
   // Nothing is written unless every pipeline is valid, and then it's what the input converts to.
-  claim before save(_, migrations) {
-    any io.Reader.read_all(_, _) returned source { conversion.converts(source, migrations) }
+  claim before save(given, migrations) {
+    identical(given, options)
+      and any io.Reader.read_all(_, _) returned source { conversion.converts(source, migrations) }
   }
 
   // The report is only printed for the migrations that were saved.
@@ -49,6 +58,11 @@ fn save(options: Options, migrations: [Migration]) {
     }
   }
 
+  // It goes where the user asked, and never over the input.
+  claim before write_output(path, _) {
+    path == options.output.path() and io.is_same_file(options.input.path(), path) returned false
+  }
+
   claim if succeeds { write_output returned _ }
 
   if io.is_same_file(options.input.path(), options.output.path()) {
@@ -59,7 +73,15 @@ fn save(options: Options, migrations: [Migration]) {
   write_output(options.output.path(), staged.to_json(document))
 }
 
-fn write_output(path: Path, contents: Str) { io.save_or_print(path, add => add(contents)) }
+fn write_output(path: Path, contents: Str) {
+  claim if succeeds {
+    any io.save_or_print(out, _) returned _ { out == path }
+  }
+
+  claim never uses files except [io.save_or_print]
+
+  io.save_or_print(path, add => add(contents))
+}
 
 // Prints the message on standard error, with any control characters escaped, and returns the code.
 fn report_error(exit_code: u8, message: Str) -> u8 {
@@ -67,6 +89,8 @@ fn report_error(exit_code: u8, message: Str) -> u8 {
 }
 
 fn main() -> u8 {
+  claim if result == 0 { run never failed }
+
   options = cli.read<Options>("restage") catch e { return cli.report(e) }
   run(options) catch failure {
     return match failure {
