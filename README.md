@@ -37,7 +37,7 @@ These hold of every input that's accepted, from the bytes that are read to the J
 - The output has each of the input's pipelines, by the same name and in the same order, and no others.
 - Every job and approval is written exactly once, with its own minutes, and no other is.
 - Each is in a later stage than all that the file says it needs, directly or not. So no job escapes an approval.
-- Every job keeps its environments and produced files, and receives exactly the same files from the same producers. Each file that a stage receives or carries is handed on by the stage before.
+- Every job keeps its environments and produced files, and receives exactly the same files from the same producers. Each file that a stage receives or carries is handed on by the stage before, and none is carried unless a later job receives it.
 - Jobs that share an exclusive environment never share a stage.
 - Shifting never makes the stages take longer than putting each job in its earliest safe stage.
 
@@ -56,6 +56,6 @@ A library puts the jobs in dependency order, and isn't proved to. If its answer 
 ### Only tested
 - That valid input is accepted, and invalid input is refused with the right message and exit code.
 - That the JSON's fields have the names and defaults above, and that the file is saved whole.
-- That no stage is empty, no file is listed twice, and none is carried needlessly.
+- That no stage is empty, and no file is listed twice.
 - The old times, against a minute-by-minute model, and all of the report's text, including which numbers and lists it prints. test/replay.py compares each line with a model's, for up to 1,000 jobs in a pipeline.
 - How quick the stages are. The search is a heuristic. It matches an exhaustive search, in time and then in waiting, on 200 pipelines of 8 jobs and on 1,000 of 7 jobs that compete for environments. Of wide pipelines that were made to fit known stages, it finds the best time for 60 of 30 to 89 jobs, and comes within 5% for 10 of 400 jobs. It can miss the best on others, above all on large ones, and nothing bounds by how much.

@@ -12,7 +12,7 @@ pub data Job {
   environments: List<Text> = [],  // These are all exclusive.
   produces: List<Text> = [],
   files_from: List<Size> = [],  // It receives all that these jobs produce.
-} where not is_approval or produces.is_empty()
+} where not is_approval or (produces.is_empty() and files_from.is_empty())
 
 pub type Pipeline { pub readonly name: Text, pub readonly jobs: List<Job>, upstream: List<BitSet> }
   claim needs_come_first(@jobs)

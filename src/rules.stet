@@ -109,6 +109,20 @@ pub spec fn no_file_is_dropped(stages: [Stage]) -> Bool {
   }
 }
 
+pub spec fn is_received_later(file: File, at: Int, stages: [Stage]) -> Bool {
+  any later, stage in stages {
+    later > at and any step in stage.jobs { step.receives.has(file) }
+  }
+}
+
+pub spec fn no_file_is_carried_needlessly(stages: [Stage]) -> Bool {
+  every at, stage in stages {
+    every file: File {
+      if stage.carry.has(file) { is_received_later(file, at, stages) }
+    }
+  }
+}
+
 // The report is made from `stage_of`, so that has to give the stage in which each job is written.
 pub spec fn stages_match(jobs: [Job], stage_of: [Size], stages: [Stage]) -> Bool {
   stage_of.size == jobs.size
@@ -135,4 +149,5 @@ pub spec fn all_hold(jobs: [Job], stages: [Stage]) -> Bool {
     and jobs_are_unchanged(jobs, stages)
     and approvals_are_unchanged(jobs, stages)
     and no_file_is_dropped(stages)
+    and no_file_is_carried_needlessly(stages)
 }

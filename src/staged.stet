@@ -5,7 +5,9 @@ import json { Json }
 import ./pipeline { Job, Minutes, Pipeline, depends_on, files_come_from_upstream, names_differ }
 import ./placement { dependencies_come_first, is_safe, stage_count }
 import ./rules { hands_on, is_same_approval, is_same_job, reads, repeats_no_step, runs }
-import ./transfers { File, files_of, is_produced_by, is_received_after, producers_to_carry }
+import ./transfers {
+  File, files_of, is_produced_by, is_produced_by_any, is_received_after, producers_to_carry,
+}
 
 pub data StagedPipeline { name: Text, stages: List<Stage> }
 pub data Stage { jobs: List<JobStep>, approvals: List<ApprovalStep>, carry: List<File> }
@@ -41,6 +43,7 @@ pub fn build(pipeline: Pipeline, stage_of: [Size]) -> StagedPipeline {
   claim rules.jobs_are_unchanged(pipeline.jobs, result.stages)
   claim rules.approvals_are_unchanged(pipeline.jobs, result.stages)
   claim rules.no_file_is_dropped(result.stages)
+  claim rules.no_file_is_carried_needlessly(result.stages)
 
   jobs = pipeline.jobs
   var stages = List<Stage>()
@@ -69,6 +72,14 @@ pub fn build(pipeline: Pipeline, stage_of: [Size]) -> StagedPipeline {
     if at > 0 {
       what_is_due_is_handed_on(stages[at - 1], at - 1, jobs, stage_of, file)
     }
+  }
+
+  prove every at in 0..stages.size {
+    every file: File {
+      if stages[at].carry.has(file) { rules.is_received_later(file, at, stages) }
+    }
+  } by {
+    what_is_carried_is_received(stages, at, jobs, stage_of, file)
   }
 
   StagedPipeline { name: pipeline.name, stages }

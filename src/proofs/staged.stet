@@ -59,3 +59,29 @@ proof fn what_is_due_is_handed_on(
   require is_built(stage, at, jobs, stage_of), names_differ(jobs)
   claim if is_due(file, at, jobs, stage_of) { hands_on(stage, file) }
 }
+
+proof fn what_is_carried_is_received(
+  stages: [Stage],
+  at: Int,
+  jobs: [Job],
+  stage_of: [Size],
+  file: File,
+) {
+  require 0 <= at < stages.size and stages[at].carry.has(file)
+  require has_its_carries(stages[at], at, jobs, stage_of), names_differ(jobs)
+  require rules.stages_match(jobs, stage_of, stages), rules.jobs_are_unchanged(jobs, stages)
+  claim rules.is_received_later(file, at, stages)
+
+  prove any id, job in jobs {
+    stage_of[id] > at and is_produced_by_any(file, jobs, job.files_from)
+  }
+
+  prove every id, job in jobs {
+    if is_produced_by_any(file, jobs, job.files_from) {
+      any step in stages[stage_of[id]].jobs { step.receives.has(file) }
+    }
+  } by {
+    prove not job.is_approval
+    prove runs(stages[stage_of[id]], job)
+  }
+}
