@@ -72,16 +72,9 @@ proof fn what_is_carried_is_received(
   require rules.stages_match(jobs, stage_of, stages), rules.jobs_are_unchanged(jobs, stages)
   claim rules.is_received_later(file, at, stages)
 
-  prove any id, job in jobs {
-    stage_of[id] > at and is_produced_by_any(file, jobs, job.files_from)
-  }
-
   prove every id, job in jobs {
     if is_produced_by_any(file, jobs, job.files_from) {
       any step in stages[stage_of[id]].jobs { step.receives.has(file) }
     }
-  } by {
-    prove not job.is_approval
-    prove runs(stages[stage_of[id]], job)
   }
 }
