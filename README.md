@@ -41,7 +41,7 @@ These hold of every input that's accepted, from the bytes that are read to the J
 - Jobs that share an exclusive environment never share a stage.
 - Shifting never makes the stages take longer than putting each job in its earliest safe stage.
 
-Only the output is ever written, and only after the system has said that it isn't the input. If the write fails, the exit code isn't 0.
+No file but the output is written, and only after the system has said that it isn't the input. A conversion only exits with 0 if that write succeeded.
 
 The report is made from the stages that were saved, and two things behind it are proved:
 
