@@ -21,6 +21,8 @@ The file is `{"pipelines": [...]}`, as in [the example](example/pipelines.json).
 
 An approval has just `name`, `minutes` (the typical wait for a person) and `needs`. It guards everything that depends on it.
 
+An environment has to be spelled one way throughout the file, and is written as it's spelled. The file is refused if two environments' names differ only in the case of A to Z, or in spaces at their ends, as `prod` and `Prod` do. No other likeness is noticed, so `prod` and `production` are still two environments.
+
 ## Output
 The file is `{"pipelines": [...]}`, and each pipeline has a `name` and its `stages` in order. A stage has three lists, whose steps all run side by side:
 

@@ -8,6 +8,7 @@ import ./document {
   has_the_entries, is_that_approval, is_that_job,
 }
 import ./pipeline { Job, Pipeline }
+import ./spelling
 
 pub data Invalid { message: Text }
 
@@ -28,9 +29,18 @@ pub fn read_pipelines(source: [u8]) -> List<Pipeline> {
     fail Invalid { message: "two pipelines are named \"{name}\"" }
   }
 
-  written.pipelines.map(entry => resolve(entry) catch e {
+  pipelines = written.pipelines.map(entry => resolve(entry) catch e {
     fail Invalid { message: "pipeline \"{entry.name}\": {e.message}" }
   })
+
+  // This comes last, since every other mistake is reported ahead of it.
+  if spelling.first_clash(written.pipelines) is some(clash) {
+    fail Invalid {
+      message: "environment {clash.later.describe()} is also spelled {clash.earlier.describe()}",
+    }
+  }
+
+  pipelines
 }
 
 fn first_repeated(names: [Name]) -> Text? {

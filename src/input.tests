@@ -92,3 +92,52 @@ test "files can only come from a job that's sure to have finished" {
     )
   ) == `pipeline "shop": "a" takes files from "ok", which isn't a job`
 }
+
+fn refusal_of_environments(names: Str) -> Text {
+  refusal_of_jobs(`{"name": "a", "minutes": 1, "exclusive": [` + names + `]}`)
+}
+
+test "environments clash if they differ only in the case of A to Z, or in spaces at their ends" {
+  other = each("Prod", "proD", " prod", "prod ", "  PROD  ")
+  expect refusal_of_environments("\"prod\", \"{other}\"")
+    == "environment \"{other}\" (job \"a\" of pipeline \"shop\") is also spelled "
+      + `"prod" (job "a" of pipeline "shop")`
+}
+
+test "environments that differ in any other way, or not at all, are accepted" {
+  names = each(
+    `"Prod ", "Prod "`,
+    `"prod", "production"`,
+    `"pre prod", "preprod", "pre  prod"`,
+    `"école", "École"`,
+    `"prod", "prod\u00a0"`,
+    `"[prod]", "{prod}"`,
+  )
+
+  expect refusal_of_environments(names) == "accepted"
+}
+
+test "the first clash in the file's order is reported, with the earlier name's first use" {
+  expect refusal(
+    `{"pipelines": [{"name": "shop", "jobs": [`
+      + `{"name": "deploy", "minutes": 8, "needs": ["migrate"], "exclusive": ["db", "prod"]},`
+      + `{"name": "migrate", "minutes": 5, "exclusive": ["prod"]}]},`
+      + `{"name": "blog", "jobs": [`
+      + `{"name": "publish", "minutes": 2, "needs": ["backup"], "exclusive": [" prod "]},`
+      + `{"name": "backup", "minutes": 3, "exclusive": ["DB"]}]}]}`
+  )
+    == `environment " prod " (job "publish" of pipeline "blog") is also spelled `
+      + `"prod" (job "deploy" of pipeline "shop")`
+}
+
+test "every other mistake is reported ahead of a clash" {
+  clashing = `{"pipelines": [{"name": "shop", "jobs": [`
+    + `{"name": "migrate", "minutes": 5, "exclusive": ["prod"]},`
+    + `{"name": "deploy", "minutes": 8, "exclusive": ["Prod"]}]},`
+  publish = clashing + `{"name": "blog", "jobs": [{"name": "publish", "minutes": 2, `
+  expect refusal(publish + `"needs": ["render"]}]}]}`)
+    == `pipeline "blog": "publish" needs "render", which isn't a job or an approval`
+  expect refusal(publish + `"files_from": ["publish"]}]}]}`)
+    == `pipeline "blog": "publish" takes files from "publish", but doesn't depend on it`
+  expect refusal(clashing + `{"name": "shop", "jobs": []}]}`) == `two pipelines are named "shop"`
+}

@@ -1,7 +1,7 @@
 // These tests run the real main on a simulated machine.
 import json
 import server/scenarios {
-  CommandResult, check_all_or_nothing, check_concurrent, read_file, run_command,
+  CommandResult, check_all_or_nothing, check_concurrent, read_file, run_command, write_file,
 }
 
 const example: [u8] = embed "../example/pipelines.json"
@@ -23,6 +23,15 @@ const empty = `{"pipelines": [{"name": "idle", "jobs": []}]}`
 
 const second_is_invalid = `{"pipelines": [{"name": "good", "jobs": []},`
   + `{"name": "bad", "jobs": [{"name": "a", "minutes": 1, "needs": ["a"]}]}]}`
+
+const two_spellings = `{"pipelines": [{"name": "shop", "jobs": [`
+  + `{"name": "migrate", "minutes": 5, "exclusive": ["prod"]},`
+  + `{"name": "deploy", "minutes": 8, "exclusive": ["Prod"]}]}]}`
+
+const one_spelling_each = `{"pipelines": [{"name": "shop", "jobs": [`
+  + `{"name": "migrate", "minutes": 5, "exclusive": ["prod", "Pre Prod "]},`
+  + `{"name": "deploy", "minutes": 8, "exclusive": ["production", "preprod"]},`
+  + `{"name": "warm", "minutes": 2, "needs": ["deploy"], "exclusive": ["Pre Prod "]}]}]}`
 
 fn with_tool(scene: fn()) {
   files: [(Str, [u8])] = [
@@ -59,6 +68,45 @@ test "one invalid pipeline leaves the output as it was" with scenarios {
     }
 
     expect read_file("out") == "earlier"
+  })
+}
+
+test "an environment that's spelled two ways is refused, and nothing is written" with scenarios {
+  with_tool(() => {
+    write_file("in.json", two_spellings)
+    expect run_command("in.json out") == CommandResult {
+      exit_code: 1,
+      stderr: `restage: in.json: environment "Prod" (job "deploy" of pipeline "shop") is also `
+        + `spelled "prod" (job "migrate" of pipeline "shop")`
+        + "\n",
+    }
+
+    expect read_file("out") == "earlier"
+  })
+}
+
+test "an environment that's always spelled one way is written as it is" with scenarios {
+  report = """
+    Pipeline shop
+      Before: 10 minutes
+      After:  10 minutes in 2 stages
+      Added:  0 minutes
+
+    Schedule
+      Stage  Job      Minutes  Old start  New start  Added wait
+          1  migrate        5          0          0           0
+          1  deploy         8          0          0           0
+          2  warm           2          8          8           0
+
+    Failures that would now block unrelated work
+      migrate blocks warm
+
+    """
+
+  with_tool(() => {
+    write_file("in.json", one_spelling_each)
+    expect run_command("in.json out") == CommandResult { stdout: report }
+    expect read_file("out")?.count(`"Pre Prod "`) == 2
   })
 }
 
