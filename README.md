@@ -32,6 +32,13 @@ The file is `{"pipelines": [...]}`, and each pipeline has a `name` and its `stag
 
 A file in `receives` or `carry` is `{"name": "shop.tar", "from": "build"}`, so two jobs' files of one name stay apart.
 
+Files don't pass through an approval. So the report lists each job that has no `files_from`, has an approval in its own `needs` and receives no files, though it depends on jobs that produce some:
+
+    Jobs that follow an approval and receive no files
+      deploy could list in files_from: build, test
+
+Any `files_from`, even `[]`, keeps a job off that list. A job that receives some file is never listed, even if it lacks the one that it needs.
+
 ## What's proved, and what's tested
 ### Proved
 These hold of every input that's accepted, from the bytes that are read to the JSON that's handed over to be saved:

@@ -100,6 +100,7 @@ fn to_jobs(entries: [JobEntry], approval_names: Set<Name>) -> List<Job> {
     environments: distinct(entry.exclusive),
     produces: distinct(entry.produces),
     files_from: to_ids(entry.files_from else entry.needs, ids),
+    omits_files_from: entry.files_from is none,
   })
 }
 

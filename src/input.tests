@@ -17,9 +17,16 @@ test "jobs and approvals are put after what they need" {
   )
 
   expect jobs == [
-    Job { name: "build", minutes: 9 },
+    Job { name: "build", minutes: 9, omits_files_from: true },
     Job { name: "ok", minutes: 30, is_approval: true, needs: [0] },
-    Job { name: "deploy", minutes: 5, needs: [1], environments: ["live"], files_from: [1] },
+    Job {
+      name: "deploy",
+      minutes: 5,
+      needs: [1],
+      environments: ["live"],
+      files_from: [1],
+      omits_files_from: true,
+    },
   ]
 }
 

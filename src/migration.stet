@@ -40,3 +40,8 @@ pub fn Migration.timeline(self) -> Timeline {
   proof lengths_are_as_written(@before.jobs, @stage_of, @after.stages, lengths)
   timing.in_stages(@before.jobs, @stage_of)
 }
+
+// The jobs' ids, in the order of the report's schedule.
+pub fn Migration.in_stage_order(self) -> List<Size> {
+  List.filled_by(@stage_of.size, id => Size(id)).sorted_by(id => @stage_of[id])
+}

@@ -11,7 +11,8 @@ pub data Job {
   needs: List<Size> = [],
   environments: List<Text> = [],  // These are all exclusive.
   produces: List<Text> = [],
-  files_from: List<Size> = [],  // It receives all that these jobs produce.
+  files_from: List<Size> = [],     // It receives all that these jobs produce.
+  omits_files_from: Bool = false,  // If the input leaves `files_from` out, that copies `needs`.
 } where not is_approval or (produces.is_empty() and files_from.is_empty())
 
 pub type Pipeline { pub readonly name: Text, pub readonly jobs: List<Job>, upstream: List<BitSet> }

@@ -2,6 +2,7 @@
 import unicode
 import ./blocking { newly_blocked }
 import ./migration { Migration }
+import ./missing_files
 import ./pipeline { Job }
 import ./placement { place_earliest }
 import ./timing { Timeline }
@@ -29,6 +30,7 @@ fn sections_for(migration: Migration) -> List<Text> {
     summary(migration, times),
     schedule(migration, times),
     carried_files(migration),
+    jobs_without_files(migration),
     section(
       "Failures that would now block unrelated work",
       blockers(migration, job => not job.is_approval),
@@ -62,7 +64,7 @@ fn schedule(migration: Migration, times: Times) -> Text {
   if jobs.is_empty() { return "" }
 
   var rows: List<List<Text>> = [["Stage", "Job", "Minutes", "Old start", "New start", "Added wait"]]
-  for id in in_stage_order(migration) {
+  for id in migration.in_stage_order() {
     job = jobs[id]
     stage = migration.stage_of[id]
     (old_start, new_start) = (times.before.starts[id], times.after.starts[id])
@@ -97,10 +99,20 @@ fn carried_files(migration: Migration) -> Text {
   section("Files carried", lines)
 }
 
+fn jobs_without_files(migration: Migration) -> Text {
+  jobs = migration.before.jobs
+  lines = missing_files.hints(migration).map(hint => {
+    names = hint.producers.map(id => jobs[id].name)
+    "{jobs[hint.job].name} could list in files_from: {names.join(", ")}"
+  })
+
+  section("Jobs that follow an approval and receive no files", lines)
+}
+
 fn blockers(migration: Migration, is_listed: fn(Job) -> Bool) -> List<Text> {
   jobs = migration.before.jobs
   var lines = List<Text>()
-  for id in in_stage_order(migration) {
+  for id in migration.in_stage_order() {
     if not is_listed(jobs[id]) { continue }
     blocked = newly_blocked(migration, id)
     names = blocked.sorted_by(other => migration.stage_of[other]).map(other => jobs[other].name)
@@ -108,10 +120,6 @@ fn blockers(migration: Migration, is_listed: fn(Job) -> Bool) -> List<Text> {
   }
 
   lines
-}
-
-fn in_stage_order(migration: Migration) -> List<Size> {
-  List.filled_by(migration.stage_of.size, id => Size(id)).sorted_by(id => migration.stage_of[id])
 }
 
 // Stages only keep apart the jobs of one pipeline.

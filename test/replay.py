@@ -189,10 +189,22 @@ def expected_report(old, upstream, stages):
         for (producer, file), span in carriers.items()
     ]
 
+    received = {step["name"]: step["receives"] for stage in stages for step in stage["jobs"]}
+    without_files = []
+    for name in in_order:
+        entry = entries[name]
+        if name in approvals or "files_from" in entry or received[name]:
+            continue
+        earlier = [other for other in in_order if other in upstream[name]]
+        producers = [other for other in earlier if entries[other].get("produces")]
+        if producers and approvals.intersection(entry["needs"]):
+            without_files.append(f"{name} could list in files_from: {', '.join(producers)}")
+
     return [
         (f"Pipeline {old['name']}", summary),
         ("Schedule", schedule),
         ("Files carried", carried),
+        ("Jobs that follow an approval and receive no files", without_files),
         ("Failures that would now block unrelated work", failures),
         ("Approvals that would now block unrelated work, until they're given", waits),
     ]
