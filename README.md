@@ -64,7 +64,7 @@ A library puts the jobs in dependency order, and isn't proved to. If its answer 
 
 ### Only tested
 - That valid input is accepted, and invalid input is refused with the right message and exit code.
-- That the JSON's fields have the names and defaults above, and that the file is saved whole.
+- That the JSON's fields have the names and defaults above, and that the file is saved whole. test/large_output.py reads back one of 134 MB.
 - That no stage is empty, and no file is listed twice.
 - The old times, against a minute-by-minute model, and all of the report's text, including which numbers and lists it prints. test/replay.py compares each line with a model's, for up to 1,000 jobs in a pipeline.
 - How quick the stages are. The search is a heuristic. It matches an exhaustive search, in time and then in waiting, on 200 pipelines of 8 jobs and on 1,000 of 7 jobs that compete for environments. Of wide pipelines that were made to fit known stages, it finds the best time for 60 of 30 to 89 jobs, and comes within 5% for 10 of 400 jobs. It can miss the best on others, above all on large ones, and nothing bounds by how much.
