@@ -47,7 +47,8 @@ These hold of every input that's accepted, from the bytes that are read to the J
 - Every job and approval is written exactly once, with its own minutes, and no other is.
 - Each is in a later stage than all that the file says it needs, directly or not. So no job escapes an approval.
 - Every job keeps its environments and produced files, and receives exactly the same files from the same producers. Each file that a stage receives or carries is handed on by the stage before, and none is carried unless a later job receives it.
-- Jobs that share an exclusive environment never share a stage.
+- No two environments' names in the file differ only in the case of A to Z, or in spaces at their ends.
+- Jobs that share an exclusive environment never share a stage, and nor do jobs whose environments differ only in those ways.
 - Shifting never makes the stages take longer than putting each job in its earliest safe stage.
 
 No file but the output is written, and only after the system has said that it isn't the input. A conversion only exits with 0 if that write succeeded.

@@ -10,16 +10,19 @@ import ./input
 import ./migration { Migration }
 import ./pipeline { Job, depends_on }
 import ./rules
+import ./spelling
 import ./staged { Stage }
 
 // Each pipeline in the source has its migration, in the same order.
 pub spec fn converts(source: [u8], migrations: [Migration]) -> Bool {
   any written: Document {
     json.means_strictly(json.unmarked(source), written)
+      and spelling.has_no_clash(written.pipelines)
       and migrations.size == written.pipelines.size
       and every at, entry in written.pipelines {
         describes(entry, migrations[at].before)
           and nothing_starts_early(entry, migrations[at].after.stages)
+          and no_environment_is_contested(migrations[at].after.stages)
       }
   }
 }
@@ -48,6 +51,23 @@ pub spec fn has_step(stage: Stage, name: Str) -> Bool {
     or any step in stage.approvals { step.name == name }
 }
 
+// Two jobs of a stage never use one environment, even if each were to spell it in its own way.
+pub spec fn no_environment_is_contested(stages: [Stage]) -> Bool {
+  every stage in stages {
+    every step in stage.jobs {
+      every other in stage.jobs {
+        if step.name != other.name { are_apart(step.exclusive, other.exclusive) }
+      }
+    }
+  }
+}
+
+pub spec fn are_apart(environments: [Text], others: [Text]) -> Bool {
+  every a in environments {
+    every b in others { a != b and not spelling.clashes(a, b) }
+  }
+}
+
 pub fn convert(source: [u8]) -> List<Migration> {
   claim if succeeds { converts(source, result) }
 
@@ -58,6 +78,18 @@ pub fn convert(source: [u8]) -> List<Migration> {
     }
   } by {
     written_needs_come_first(entry, migration)
+  }
+
+  prove every migration in migrations {
+    every written: Document {
+      every entry in written.pipelines {
+        if spelling.has_no_clash(written.pipelines) and describes(entry, migration.before) {
+          no_environment_is_contested(migration.after.stages)
+        }
+      }
+    }
+  } by {
+    rivals_have_one_spelling(written, entry, migration)
   }
 
   migrations

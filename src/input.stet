@@ -13,10 +13,11 @@ import ./spelling
 pub data Invalid { message: Text }
 
 pub fn read_pipelines(source: [u8]) -> List<Pipeline> {
-  // Each graph says just what the file said of that pipeline.
+  // Each graph says just what the file said of that pipeline, and no environments clash.
   claim if succeeds {
     any written: Document {
       json.means_strictly(json.unmarked(source), written)
+        and spelling.has_no_clash(written.pipelines)
         and result.size == written.pipelines.size
         and every at, entry in written.pipelines { describes(entry, result[at]) }
     }

@@ -51,3 +51,27 @@ proof fn written_needs_come_first(entry: PipelineEntry, migration: Migration) {
     needs_of_one_job_come_first(migration, id, approval.needs, at)
   }
 }
+
+proof fn rivals_have_one_spelling(written: Document, entry: PipelineEntry, migration: Migration) {
+  spec jobs = migration.before.jobs
+  spec stages = migration.after.stages
+
+  require written.pipelines.has(entry), describes(entry, migration.before)
+  require spelling.has_no_clash(written.pipelines)
+
+  claim no_environment_is_contested(stages)
+
+  prove every job in jobs {
+    every environment in job.environments { spelling.is_named(environment, written.pipelines) }
+  }
+
+  prove every stage in stages {
+    every id in 0..jobs.size {
+      every other in 0..jobs.size {
+        if id != other and rules.runs(stage, jobs[id]) and rules.runs(stage, jobs[other]) {
+          are_apart(jobs[id].environments, jobs[other].environments)
+        }
+      }
+    }
+  }
+}
