@@ -53,10 +53,11 @@ These hold of every input that's accepted, from the bytes that are read to the J
 
 No file but the output is written, and only after the system has said that it isn't the input. A conversion only exits with 0 if that write succeeded.
 
-The report is made from the stages that were saved, and two things behind it are proved:
+The report is made from the stages that were saved, and three things behind it are proved:
 
 - The new total and each job's new start add up the longest step of each stage that they wait for.
 - The list of what a failure newly blocks has exactly the jobs and approvals in later stages that don't depend on it.
+- The list of jobs that follow an approval and receive no files has every job that's described above, and no other. Each has exactly the producers that it depends on.
 
 src/document.stet ties the input to a graph, src/rules.stet ties the graph to the stages, and src/conversion.stet and src/main.stet join them. The proofs are about runs that finish, so they don't rule out a crash or a wrong refusal.
 
@@ -67,5 +68,5 @@ A library puts the jobs in dependency order, and isn't proved to. If its answer 
 - That valid input is accepted, and invalid input is refused with the right message and exit code.
 - That the JSON's fields have the names and defaults above, and that the file is saved whole. test/large_output.py reads back one of 134 MB.
 - That no stage is empty, and no file is listed twice.
-- The old times, against a minute-by-minute model, and all of the report's text, including which numbers and lists it prints. test/replay.py compares each line with a model's, for up to 1,000 jobs in a pipeline.
+- The old times, against a minute-by-minute model, and all of the report's text, including which numbers and lists it prints, and their order. test/replay.py compares each line with a model's, for up to 1,000 jobs in a pipeline.
 - How quick the stages are. The search is a heuristic. It matches an exhaustive search, in time and then in waiting, on 200 pipelines of 8 jobs and on 1,000 of 7 jobs that compete for environments. Of wide pipelines that were made to fit known stages, it finds the best time for 60 of 30 to 89 jobs, and comes within 5% for 10 of 400 jobs. It can miss the best on others, above all on large ones, and nothing bounds by how much.

@@ -49,6 +49,7 @@ pub spec fn is_that_job(job: Job, written: JobEntry, jobs: [Job]) -> Bool {
     and are_same_names(job.environments, written.exclusive)
     and are_same_names(job.produces, written.produces)
     and are_ids_of(job.files_from, written.files_from else written.needs, jobs)
+    and job.omits_files_from == (written.files_from is none)
 }
 
 pub spec fn is_that_approval(job: Job, written: ApprovalEntry, jobs: [Job]) -> Bool {

@@ -43,5 +43,7 @@ pub fn Migration.timeline(self) -> Timeline {
 
 // The jobs' ids, in the order of the report's schedule.
 pub fn Migration.in_stage_order(self) -> List<Size> {
+  claim every id: Size { result.has(id) == (id < @stage_of.size) }
+
   List.filled_by(@stage_of.size, id => Size(id)).sorted_by(id => @stage_of[id])
 }

@@ -1,29 +1,96 @@
 // Files don't pass through an approval, so a job that follows one may receive none by mistake.
+part proofs/missing_files
+
 import ./migration { Migration }
-import ./pipeline { Job }
+import ./pipeline { Job, Pipeline, depends_on }
+import ./rules
+import ./staged { Stage }
+import ./transfers { File, is_produced_by_any }
 
 // A job that receives no files, and the producers that it could list in `files_from`.
 pub data Hint { job: Size, producers: List<Size> }
 
+spec fn is_right(hint: Hint, jobs: [Job], stages: [Stage]) -> Bool {
+  is_left_without_files(hint.job, jobs, stages) and every other: Size {
+    hint.producers.has(other) == is_upstream_producer(other, hint.job, jobs)
+  }
+}
+
+spec fn is_left_without_files(id: Int, jobs: [Job], stages: [Stage]) -> Bool {
+  is_empty_handed(id, jobs, stages)
+    and any other in 0..jobs.size { is_upstream_producer(other, id, jobs) }
+}
+
+spec fn is_empty_handed(id: Int, jobs: [Job], stages: [Stage]) -> Bool {
+  0 <= id < jobs.size
+    and not jobs[id].is_approval
+    and jobs[id].omits_files_from
+    and (any need in jobs[id].needs { need < jobs.size and jobs[need].is_approval })
+    and receives_nothing(jobs[id], stages)
+}
+
+// This goes by the stages that are written, and not by what the graph says a job should receive.
+spec fn receives_nothing(job: Job, stages: [Stage]) -> Bool {
+  every stage in stages {
+    every step in stage.jobs {
+      if step.name == job.name { step.receives.is_empty() }
+    }
+  }
+}
+
+spec fn is_upstream_producer(other: Int, id: Int, jobs: [Job]) -> Bool {
+  0 <= other < jobs.size and depends_on(jobs, id, other) and jobs[other].produces.size > 0
+}
+
 // The hints, and the producers in each, are in the schedule's order.
 pub fn hints(migration: Migration) -> List<Hint> {
-  jobs = migration.before.jobs
+  spec jobs = migration.before.jobs
+  claim every hint in result { is_right(hint, jobs, migration.after.stages) }
+  claim every id in 0..jobs.size {
+    if is_left_without_files(id, jobs, migration.after.stages) {
+      any hint in result { hint.job == id }
+    }
+  }
+
   in_order = migration.in_stage_order()
   var found = List<Hint>()
-  for id in in_order {
-    if not gets_nothing_after_approval(jobs[id], jobs) { continue }
-    producers = in_order.filter(other => {
-      not jobs[other].produces.is_empty() and migration.before.waits_for(id, other)
-    })
+  for at, id in in_order {
+    invariant every hint in found { is_right(hint, jobs, migration.after.stages) }
+    invariant every done in 0..at {
+      if is_left_without_files(in_order[done], jobs, migration.after.stages) {
+        any hint in found { hint.job == in_order[done] }
+      }
+    }
 
+    if not gets_nothing_after_approval(migration, id) { continue }
+    producers = upstream_producers(migration.before, id, in_order)
+    prove if producers.size > 0 { is_upstream_producer(producers[0], id, jobs) }
     if not producers.is_empty() { found.push(Hint { job: id, producers }) }
   }
 
   found
 }
 
-fn gets_nothing_after_approval(job: Job, jobs: [Job]) -> Bool {
+fn gets_nothing_after_approval(migration: Migration, id: Size) -> Bool {
+  require id < migration.before.jobs.size
+  claim result == is_empty_handed(id, migration.before.jobs, migration.after.stages)
+
+  jobs = migration.before.jobs
+  job = jobs[id]
+  if job.is_approval { return false }
+
+  proof receives_what_is_produced(migration, id)
   job.omits_files_from
     and job.needs.any(need => jobs[need].is_approval)
     and job.files_from.all(source => jobs[source].produces.is_empty())
+}
+
+fn upstream_producers(pipeline: Pipeline, id: Size, candidates: [Size]) -> List<Size> {
+  claim every other: Size {
+    result.has(other) == (candidates.has(other) and is_upstream_producer(other, id, pipeline.jobs))
+  }
+
+  candidates.filter(other => {
+    not pipeline.jobs[other].produces.is_empty() and pipeline.waits_for(id, other)
+  })
 }

@@ -20,6 +20,7 @@ spec fn is_made_from(job: Job, entry: JobEntry, jobs: [Job]) -> Bool {
     and are_same_names(job.environments, entry.exclusive)
     and are_same_names(job.produces, entry.produces)
     and are_ids_of(job.files_from, entry.files_from else entry.needs, jobs)
+    and job.omits_files_from == (entry.files_from is none)
 }
 
 spec fn are_made_from(jobs: [Job], entries: [JobEntry], approval_names: Set<Name>) -> Bool {
