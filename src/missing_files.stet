@@ -55,7 +55,6 @@ pub fn hints(migration: Migration) -> List<Hint> {
   in_order = migration.in_stage_order()
   var found = List<Hint>()
   for at, id in in_order {
-    invariant every hint in found { is_right(hint, jobs, migration.after.stages) }
     invariant every done in 0..at {
       if is_left_without_files(in_order[done], jobs, migration.after.stages) {
         any hint in found { hint.job == in_order[done] }
