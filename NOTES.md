@@ -1,7 +1,7 @@
 # Notes
 
 ## Open questions about the spec
-- **Is a no-break space a space at the end of an environment's name?** We drop only the ordinary space, U+0020, just as only A to Z change case. So `prod` with a no-break space after it is another environment. The alternative is to drop every Unicode space.
+None.
 
 ## Rules that must always hold
 1. Every job and approval is in the new pipeline exactly once.
@@ -9,28 +9,32 @@
 3. Every job receives its files from the same producers as before, and no file is dropped on the way.
 4. No job escapes an approval that used to guard it.
 5. Jobs that share an exclusive environment never share a stage.
-6. Shifting jobs never makes a pipeline slower.
+6. The chosen plan is never worse than the earliest safe stages, by the order of preference below. So shifting jobs never makes a pipeline without priorities slower.
 7. The report names every failure that would now block unrelated work, and no others.
 8. The report's new times and stages are those of the pipelines that are written.
 9. No accepted file has two environment names that differ only in the case of A to Z, or in spaces at their ends.
 10. The report lists each job that has no `files_from`, has an approval in its own `needs`, receives no files, and depends, directly or not, on a job that produces some. It lists no other job there.
+11. Every step in an earlier stage than a priority job is a job at least as important, or something that such a job depends on.
+12. Priorities change nothing for a pipeline that has none: not its stages, its report or how quickly it converts.
 
 ## Other rules
 - Both files are JSON of our own design, as README.md gives them.
 - A job receives the files of its direct needs, unless it has `files_from`. Files don't pass through an approval.
 - A file is known by its producer and its name, so a job that received one name from two producers still receives both.
-- An approval may hold up work that it didn't guard, and the report lists each case. Stages are chosen for time alone, so a job may be shifted behind an approval that it could have run before.
+- An approval may hold up work that it didn't guard, and the report lists each case. A job without a priority may be shifted behind an approval that it could have run before.
 - Names are printed as they are, even with commas.
 - Pipelines have a few thousand jobs at most, and none is refused for its size. Time and memory grow with the square of the size.
-- Of the plans that the search finds, the one with the shortest total time is chosen, and then the one with the least waiting summed over all jobs. The search's effort is limited, so a quicker plan may exist. The chosen one may have more stages than the fewest possible. The same input always gives the same stages.
-- A job counts as shifted if it isn't in its earliest safe stage, where jobs that share an environment take turns in the input's order, with each one's needs moved ahead of it.
+- Of the plans that the search finds, the order of preference is the least sum of starts for the jobs of each priority number, lowest number first, then the shortest total time, and then the least waiting summed over all jobs. The search's effort is limited, so a quicker plan may exist. The chosen one may have more stages than the fewest possible. The same input always gives the same stages.
+- A job counts as shifted if it isn't in its earliest safe stage, where steps take turns by rank, and then in the input's order, with each one's needs moved ahead of it. Each takes the first stage that follows its needs, has its environments free, and isn't before any job whose priority number is below its rank.
 - All times assume enough runners, and that carrying a file takes no time.
-- The old times include waiting for exclusive environments. A free one goes to the job that has been ready longest, and ties go by the same order. Stages may find a better order, and then the report says "Saved" in place of "Added".
+- The old times include waiting for exclusive environments. They ignore priorities. A free environment goes to the job that has been ready longest, and ties go by the input's order, with each one's needs moved ahead of it. Stages may find a better order, and then the report says "Saved" in place of "Added".
 - A failure used to stop only what depended on it. Now it stops all later stages, while the rest of its own stage finishes.
 - An environment that several pipelines use is only reported. Each job keeps its environments in the output, so that the new service can lock them.
 - The line for a job that follows an approval and receives no files names all the producers that it depends on. Lines and names go in the schedule's order. The section comes just after the place of "Files carried", and is left out if it's empty.
 - Input is refused for an unknown field, an unknown or cyclic dependency, a name that two pipelines or two jobs of a pipeline share, or a name that's blank or has control characters. Only the first mistake is reported.
 - An environment that's spelled two ways is reported only if the file has no other mistake. The message gives the first name, in the file's order, that clashes with an earlier one, and then the first use of that earlier one. As with any invalid input, the output's path isn't looked at.
+- Only U+0020 counts as a space at the ends of an environment's name, so `prod` with a no-break space after it is another environment.
+- A `priority` of `null` is refused, as `null` minutes are.
 - Minutes are whole numbers from 0 to 4,294,967,295. A name that's repeated in one of a job's lists counts once.
 - An existing output file is replaced all at once, unless it's the input, which is refused.
 - If the report's reader closes its pipe, as `head` does, the command ends quietly with 141. The output file is saved by then.
