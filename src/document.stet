@@ -1,6 +1,6 @@
 // What the input file says, and what it means for a graph of jobs to say the same.
 import json { Json }
-import ./pipeline { Job, Minutes, Pipeline }
+import ./pipeline { Job, Minutes, Pipeline, Priority }
 
 // Names are printed in the report, where a line break or an escape code could forge a line.
 pub type Name = Text
@@ -14,13 +14,17 @@ pub data ApprovalEntry { name: Name, minutes: Minutes, needs: List<Name> = [] }
 pub data JobEntry {
   name: Name,
   minutes: Minutes,
+  priority: Priority? = none,
   needs: List<Name> = [],
   exclusive: List<Name> = [],
   produces: List<Name> = [],
-  files_from: List<Name>?,  // If this is left out, it's the same as `needs`.
+  files_from: List<Name>??,  // If this is left out or null, it's the same as `needs`.
 }
 
 pub Document is Json
+pub JobEntry is Json { null_is_none = false }  // A null priority is refused, as null minutes are.
+
+pub fn JobEntry.listed_producers(self) -> List<Name>? { try @files_from }
 
 // The graph has each of the entry's jobs and approvals, as it was written, and nothing else.
 pub spec fn describes(entry: PipelineEntry, pipeline: Pipeline) -> Bool {
@@ -45,17 +49,19 @@ pub spec fn is_that_job(job: Job, written: JobEntry, jobs: [Job]) -> Bool {
   not job.is_approval
     and job.name == written.name
     and job.minutes == written.minutes
+    and job.priority == written.priority
     and are_ids_of(job.needs, written.needs, jobs)
     and are_same_names(job.environments, written.exclusive)
     and are_same_names(job.produces, written.produces)
-    and are_ids_of(job.files_from, written.files_from else written.needs, jobs)
-    and job.omits_files_from == (written.files_from is none)
+    and are_ids_of(job.files_from, written.listed_producers() else written.needs, jobs)
+    and job.omits_files_from == (written.listed_producers() is none)
 }
 
 pub spec fn is_that_approval(job: Job, written: ApprovalEntry, jobs: [Job]) -> Bool {
   job.is_approval
     and job.name == written.name
     and job.minutes == written.minutes
+    and job.priority is none
     and are_ids_of(job.needs, written.needs, jobs)
     and job.environments.is_empty()
     and job.files_from.is_empty()

@@ -24,7 +24,7 @@ pub fn read_pipelines(source: [u8]) -> List<Pipeline> {
   }
 
   // This is strict because a misspelled "needs" would otherwise drop an approval without a word.
-  written = json.decode_strict<Document>(source) catch e { fail Invalid { message: "{e}" } }
+  written = json.decode_strict<Document>(source) catch e { fail Invalid { message: explain(e) } }
 
   if first_repeated(written.pipelines.map(entry => entry.name)) is some(name) {
     fail Invalid { message: "two pipelines are named \"{name}\"" }
@@ -42,6 +42,15 @@ pub fn read_pipelines(source: [u8]) -> List<Pipeline> {
   }
 
   pipelines
+}
+
+// The library gives a priority's range itself, unless the number is too large even for an Int.
+fn explain(error: json.Error) -> Text {
+  if error.path.ends_with(".priority") and "{error.reason}" == "is out of range" {
+    return "\"{error.path}\": must be 1 to 99"
+  }
+
+  "{error}"
 }
 
 fn first_repeated(names: [Name]) -> Text? {
@@ -97,18 +106,19 @@ fn to_jobs(entries: [JobEntry], approval_names: Set<Name>) -> List<Job> {
     name: entry.name,
     minutes: entry.minutes,
     is_approval: approval_names.has(entry.name),
+    priority: entry.priority,
     needs: to_ids(entry.needs, ids),
     environments: distinct(entry.exclusive),
     produces: distinct(entry.produces),
-    files_from: to_ids(entry.files_from else entry.needs, ids),
-    omits_files_from: entry.files_from is none,
+    files_from: to_ids(entry.listed_producers() else entry.needs, ids),
+    omits_files_from: entry.listed_producers() is none,
   })
 }
 
 fn check_producers_exist(jobs: [JobEntry]) {
   names = Set.of(jobs.map(job => job.name))
   for job in jobs {
-    producers = job.files_from else continue
+    producers = job.listed_producers() else continue
     if producers.first_where(producer => not names.has(producer)) is some(unknown) {
       fail Invalid { message: "\"{job.name}\" takes files from \"{unknown}\", which isn't a job" }
     }

@@ -148,3 +148,58 @@ test "every other mistake is reported ahead of a clash" {
     == `pipeline "blog": "publish" takes files from "publish", but doesn't depend on it`
   expect refusal(clashing + `{"name": "shop", "jobs": []}]}`) == `two pipelines are named "shop"`
 }
+
+fn refusal_of_priority(value: Str) -> Text {
+  refusal_of_jobs(
+    `{"name": "build", "minutes": 5},`
+      + `{"name": "deploy", "minutes": 8, "needs": ["build"], "priority": `
+      + value
+      + `}`
+  )
+}
+
+test "a job may have a priority from 1 to 99" {
+  jobs = jobs_of(
+    `"jobs": [{"name": "a", "minutes": 1, "priority": 1}, {"name": "b", "minutes": 1},`
+      + `{"name": "c", "minutes": 1, "priority": 99}, {"name": "d", "minutes": 1, "priority": 99}]`
+  )
+
+  expect jobs.map(job => job.priority) == [1, none, 99, 99]
+}
+
+test "any other priority is refused as bad minutes are" {
+  place = `"pipelines[0].jobs[1].priority": `
+  for number in ["0", "100", "-1", "5000000000", "99999999999999999999", "-99999999999999999999"] {
+    expect refusal_of_priority(number) == place + "must be 1 to 99"
+  }
+
+  for value in ["1.5", `"1"`, "true", "[1]"] {
+    expect refusal_of_priority(value) == place + "must be a whole number"
+  }
+
+  expect refusal_of_priority("1.0") == place + "must be a whole number, without a point"
+  expect refusal_of_priority("1e30") == place + "can't have an exponent"
+  expect refusal_of_priority("null") == place + "is null"
+}
+
+test "a bad priority is reported ahead of a clash" {
+  expect refusal_of_jobs(
+    `{"name": "build", "minutes": 5, "exclusive": ["prod"]},`
+      + `{"name": "deploy", "minutes": 8, "needs": ["build"], "exclusive": ["Prod"],`
+      + `"priority": 100}`
+  ) == `"pipelines[0].jobs[1].priority": must be 1 to 99`
+}
+
+test "an approval can't have a priority" {
+  expect refusal(
+    document(
+      `"jobs": [{"name": "build", "minutes": 5}],`
+        + `"approvals": [{"name": "sign-off", "minutes": 30, "needs": ["build"], "priority": 1}]`
+    )
+  ) == `"pipelines[0].approvals[0]": line 1: the name at column 145 isn't allowed here`
+}
+
+test "a null files_from counts as left out, though a null priority doesn't" {
+  start = `"jobs": [{"name": "a", "minutes": 1}, {"name": "b", "minutes": 1, "needs": ["a"]`
+  expect jobs_of(start + `, "files_from": null}]`) == jobs_of(start + `}]`)
+}

@@ -2,12 +2,14 @@
 import bitset { BitSet }
 
 pub type Minutes = u32
+pub type Priority = Int where 1 <= it <= 99  // The most important is 1.
 
 // An approval is a job that a person does. It guards everything that depends on it.
 pub data Job {
   name: Text,
   minutes: Minutes,
   is_approval: Bool = false,
+  priority: Priority? = none,
   needs: List<Size> = [],
   environments: List<Text> = [],  // These are all exclusive.
   produces: List<Text> = [],

@@ -16,11 +16,12 @@ spec fn is_reordering(ordered: [JobEntry], entries: [JobEntry]) -> Bool {
 spec fn is_made_from(job: Job, entry: JobEntry, jobs: [Job]) -> Bool {
   job.name == entry.name
     and job.minutes == entry.minutes
+    and job.priority == entry.priority
     and are_ids_of(job.needs, entry.needs, jobs)
     and are_same_names(job.environments, entry.exclusive)
     and are_same_names(job.produces, entry.produces)
-    and are_ids_of(job.files_from, entry.files_from else entry.needs, jobs)
-    and job.omits_files_from == (entry.files_from is none)
+    and are_ids_of(job.files_from, entry.listed_producers() else entry.needs, jobs)
+    and job.omits_files_from == (entry.listed_producers() is none)
 }
 
 spec fn are_made_from(jobs: [Job], entries: [JobEntry], approval_names: Set<Name>) -> Bool {
@@ -32,9 +33,10 @@ spec fn are_made_from(jobs: [Job], entries: [JobEntry], approval_names: Set<Name
 spec fn stands_for(entry: JobEntry, approval: ApprovalEntry) -> Bool {
   entry.name == approval.name
     and entry.minutes == approval.minutes
+    and entry.priority is none
     and entry.needs == approval.needs
     and entry.exclusive.is_empty()
-    and entry.files_from is some(producers)
+    and entry.listed_producers() is some(producers)
     and producers.is_empty()
 }
 
