@@ -17,11 +17,21 @@ pub data Job {
   omits_files_from: Bool = false,  // If the input leaves `files_from` out, that copies `needs`.
 } where not is_approval or (produces.is_empty() and files_from.is_empty())
 
-pub type Pipeline { pub readonly name: Text, pub readonly jobs: List<Job>, upstream: List<BitSet> }
+// The lowest priority number among a job and those that depend on it, or else `unranked`.
+pub type Rank = Int where 1 <= it <= unranked
+pub const unranked = 100
+
+pub type Pipeline {
+  pub readonly name: Text,
+  pub readonly jobs: List<Job>,
+  pub readonly ranks: List<Rank>,
+  upstream: List<BitSet>,
+}
   claim needs_come_first(@jobs)
   claim names_differ(@jobs)
   claim files_come_from_upstream(@jobs)
   claim @upstream.size == @jobs.size and lists_dependencies(@upstream, @jobs)
+  claim @ranks.size == @jobs.size and every id, rank in @ranks { is_rank(rank, id, @jobs) }
 
 // The job doesn't wait for this producer, so even the old service couldn't promise it the files.
 pub data UnrelatedProducer { job: Text, producer: Text }
@@ -63,7 +73,7 @@ pub fn Pipeline.new(take name: Text, take jobs: List<Job>) -> Pipeline {
     }
   }
 
-  Pipeline { name, jobs, upstream }
+  Pipeline { name, ranks: find_ranks(jobs, upstream), jobs, upstream }
 }
 
 // Whether one job needs another, directly or through a chain of any length.
@@ -110,6 +120,34 @@ fn find_upstream(jobs: [Job]) -> List<BitSet> {
   }
 
   upstream
+}
+
+// Whether a job is `other` itself, or something that `other` depends on.
+pub spec fn leads_to(jobs: [Job], id: Int, other: Int) -> Bool {
+  id == other or depends_on(jobs, other, id)
+}
+
+pub spec fn is_rank(rank: Int, id: Int, jobs: [Job]) -> Bool {
+  (rank == unranked
+      or any other, job in jobs { job.priority == rank and leads_to(jobs, id, other) })
+    and every other, job in jobs {
+      if job.priority is some(number) and leads_to(jobs, id, other) { rank <= number }
+    }
+}
+
+fn find_ranks(jobs: [Job], upstream: [BitSet]) -> List<Rank> {
+  proved require upstream.size == jobs.size and lists_dependencies(upstream, jobs)
+  claim result.size == jobs.size and every id, rank in result { is_rank(rank, id, jobs) }
+
+  var ranks = List<Rank>.filled(jobs.size, unranked)
+  for other, job in jobs {
+    number = job.priority else continue
+    for id in 0..jobs.size {
+      if number < ranks[id] and (id == other or upstream[other].has(id)) { ranks[id] = number }
+    }
+  }
+
+  ranks
 }
 
 pub spec fn are_rivals(a: Job, b: Job) -> Bool {

@@ -1,5 +1,5 @@
 // Assigns jobs to stages. An assignment, `stage_of`, lists each job's stage, counting from 0.
-import ./pipeline { Job, Pipeline, are_rivals, depends_on }
+import ./pipeline { Job, Pipeline, are_rivals, depends_on, unranked }
 
 pub spec fn follows_needs(jobs: [Job], stage_of: [Size]) -> Bool {
   stage_of.size == jobs.size and every id, job in jobs {
@@ -19,47 +19,67 @@ pub spec fn is_safe(jobs: [Job], stage_of: [Size]) -> Bool {
   follows_needs(jobs, stage_of) and separates_rivals(jobs, stage_of)
 }
 
-// The job needs one of the placed jobs that's in this stage or a later one, or has a rival in it.
-pub spec fn is_closed_to(job: Job, at: Int, placed: [Job], stage_of: [Size]) -> Bool {
-  placed.size <= stage_of.size
-    and ((any need in job.needs { need < placed.size and stage_of[need] >= at })
-      or any id, other in placed { stage_of[id] == at and are_rivals(job, other) })
+// Only jobs of rank N or lower are in an earlier stage than a job of priority N.
+pub spec fn respects_priorities(pipeline: Pipeline, stage_of: [Size]) -> Bool {
+  stage_of.size == pipeline.jobs.size and every id, rank in pipeline.ranks {
+    every other, job in pipeline.jobs {
+      if job.priority is some(number) and stage_of[id] < stage_of[other] { rank <= number }
+    }
+  }
 }
 
-// No job could go in an earlier stage, given where the jobs before it in the list are.
-pub spec fn is_earliest(jobs: [Job], stage_of: [Size]) -> Bool {
-  stage_of.size == jobs.size and every id, job in jobs {
-    every at in 0..stage_of[id] { is_closed_to(job, at, jobs[..id], stage_of) }
+// Jobs take turns by rank, and then in the list's order.
+pub spec fn goes_before(pipeline: Pipeline, other: Int, rank: Int, id: Int) -> Bool {
+  pipeline.ranks.get(other) is some(own) and (own < rank or (own == rank and other < id))
+}
+
+// The job needs one that's in this stage or a later one, has a rival in it whose turn came first,
+// or would come before a job whose priority number is below its rank.
+pub spec fn is_closed_to(pipeline: Pipeline, id: Int, at: Int, stage_of: [Size]) -> Bool {
+  jobs = pipeline.jobs
+  stage_of.size == jobs.size and pipeline.ranks.get(id) is some(rank) and any other, job in jobs {
+    (stage_of[other] >= at and jobs[id].needs.has(other))
+      or (stage_of[other] == at
+        and are_rivals(jobs[id], job)
+        and goes_before(pipeline, other, rank, id))
+      or (stage_of[other] > at and job.priority is some(number) and number < rank)
   }
+}
+
+// The job is in the first stage that's open to it, counting from `wish`.
+pub spec fn is_first_open(pipeline: Pipeline, id: Int, wish: Int, stage_of: [Size]) -> Bool {
+  stage_of.get(id) is some(stage)
+    and not is_closed_to(pipeline, id, stage, stage_of)
+    and every at in wish..stage { is_closed_to(pipeline, id, at, stage_of) }
+}
+
+// No job could go in an earlier stage, given where those whose turns came first are.
+pub spec fn is_earliest(pipeline: Pipeline, stage_of: [Size]) -> Bool {
+  every id in 0..pipeline.jobs.size { is_first_open(pipeline, id, 0, stage_of) }
 }
 
 // Puts each job in the first safe stage that isn't before the one wished for it. The result is safe
 // whatever the wishes are, so the code that chooses them needn't be trusted.
 pub fn place(pipeline: Pipeline, wishes: [Size]) -> List<Size> {
   require wishes.size == pipeline.jobs.size
-  claim is_safe(pipeline.jobs, result)
-  claim every id, job in pipeline.jobs {
-    every at in wishes[id]..result[id] { is_closed_to(job, at, pipeline.jobs[..id], result) }
-  }
+  claim is_safe(pipeline.jobs, result) and respects_priorities(pipeline, result)
+  claim every id, wish in wishes { is_first_open(pipeline, id, wish, result) }
 
-  var stage_of = List<Size>()
-  for id, job in pipeline.jobs {
-    // A job never moves once it's placed, so the jobs so far stay safe.
-    invariant is_safe(pipeline.jobs[..id], stage_of)
-    invariant every done in 0..id {
-      every at in wishes[done]..stage_of[done] {
-        is_closed_to(pipeline.jobs[done], at, pipeline.jobs[..done], stage_of)
+  var stage_of = List<Size>.filled(wishes.size, 0)
+  for rank in 1..unranked + 1 {
+    for id, wish in wishes {
+      if pipeline.ranks[id] == rank {
+        stage_of[id] = first_safe_stage(pipeline, id, wish, stage_of)
       }
     }
-
-    stage_of.push(first_safe_stage(job, wishes[id], pipeline.jobs[..id], stage_of))
   }
 
   stage_of
 }
 
 pub fn place_earliest(pipeline: Pipeline) -> List<Size> {
-  claim is_safe(pipeline.jobs, result) and is_earliest(pipeline.jobs, result)
+  claim is_safe(pipeline.jobs, result) and respects_priorities(pipeline, result)
+  claim is_earliest(pipeline, result)
 
   place(pipeline, List.filled(pipeline.jobs.size, 0))
 }
@@ -70,29 +90,21 @@ pub fn stage_count(stage_of: [Size]) -> Size {
   if stage_of.max() is some(last) { last + 1 } else { 0 }
 }
 
-fn first_safe_stage(job: Job, wish: Size, placed: [Job], stage_of: [Size]) -> Size {
-  require stage_of.size == placed.size
-  claim every need in job.needs { stage_of[need] < result }
-  claim every id, other in placed {
-    if are_rivals(job, other) { stage_of[id] != result }
+// This only reads the stages of the jobs whose turns came before this one's.
+fn first_safe_stage(pipeline: Pipeline, id: Size, wish: Size, stage_of: [Size]) -> Size {
+  require stage_of.size == pipeline.jobs.size and id < stage_of.size
+  claim not is_closed_to(pipeline, id, result, stage_of)
+  claim every at in wish..result { is_closed_to(pipeline, id, at, stage_of) }
+
+  job = pipeline.jobs[id]
+  rank = pipeline.ranks[id]
+  var stage = wish, taken = Set<Size>()
+  for other, placed in pipeline.jobs {
+    if (pipeline.ranks[other], other) >= (rank, id) { continue }
+    if job.shares_environment(placed) { taken.add(stage_of[other]) }
+    if placed.priority is some(number) and number < rank { stage = max(stage, stage_of[other]) }
   }
 
-  claim every at in wish..result { is_closed_to(job, at, placed, stage_of) }
-
-  var taken = Set<Size>()
-  for id, other in placed {
-    invariant every seen in 0..id {
-      if are_rivals(job, placed[seen]) { taken.has(stage_of[seen]) }
-    }
-
-    invariant every at in taken {
-      any seen in 0..id { stage_of[seen] == at and are_rivals(job, placed[seen]) }
-    }
-
-    if job.shares_environment(other) { taken.add(stage_of[id]) }
-  }
-
-  var stage = wish
   for need in job.needs { stage = max(stage, stage_of[need] + 1) }
   while taken.has(stage) { stage += 1 }
   stage

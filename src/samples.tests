@@ -1,6 +1,6 @@
 // Pipelines for the other modules' tests.
 import random
-import ./pipeline { Job, Minutes, Pipeline }
+import ./pipeline { Job, Minutes, Pipeline, Priority }
 
 // Has few durations and environments, so that ties and clashes are common.
 pub fn random_pipeline(seed: u64, job_count: Size) -> Pipeline {
@@ -94,4 +94,16 @@ pub fn wide_pipeline(seed: u64, job_count: Size) -> Planted {
   }
 
   Planted { pipeline: Pipeline("wide", jobs), minutes: lengths.sum() }
+}
+
+// Gives few, some or most of the jobs a priority, out of one, three or all of the numbers.
+pub fn prioritized(pipeline: Pipeline, seed: u64) -> Pipeline {
+  var rng = random.new(~seed), jobs = pipeline.jobs
+  share = [0.15, 0.4, 0.8][rng.below(3)]
+  numbers = [1, 3, 99][rng.below(3)]
+  for edit job in jobs {
+    if not job.is_approval and rng.chance(share) { job.priority = Priority(1 + rng.below(numbers)) }
+  }
+
+  Pipeline(pipeline.name, jobs)
 }
