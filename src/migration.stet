@@ -1,7 +1,7 @@
 // One pipeline's conversion, from which both the output and the report are made.
 part proofs/migration
 
-import ./pipeline { Job, Pipeline, names_differ }
+import ./pipeline { Job, Pipeline, has_no_priorities, names_differ }
 import ./placement { place_earliest, stage_count }
 import ./plan
 import ./rules
@@ -21,9 +21,11 @@ pub type Migration {
 pub fn Migration.new(take pipeline: Pipeline) -> Migration {
   claim result.before.name == old pipeline.name and result.before.jobs == old pipeline.jobs
 
-  // Shifting jobs never makes a pipeline slower.
-  claim result.timeline().total
-    <= timing.in_stages(result.before.jobs, place_earliest(result.before)).total
+  // Shifting jobs never makes a pipeline slower, unless it's for a priority job's sake.
+  claim if has_no_priorities(result.before.jobs) {
+    result.timeline().total
+      <= timing.in_stages(result.before.jobs, place_earliest(result.before)).total
+  }
 
   stage_of = plan.choose_stages(pipeline)
   after = staged.build(pipeline, stage_of)

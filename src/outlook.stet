@@ -13,10 +13,12 @@ pub type Outlook {
   environments: List<List<Size>>,  // These are each environment's jobs, longest first.
 }
 
-pub fn Outlook.new(jobs: [Job]) -> Outlook {
+// The bound leaves out the `ignored` jobs, and so any chain that passes through one is cut there.
+pub fn Outlook.new(jobs: [Job], ignored: BitSet = BitSet()) -> Outlook {
   var profiles = List<Profile>.filled(jobs.size, [])
   var users = Map<Text, List<Size>>()
   for id, job in reverse jobs {
+    if ignored.has(id) { continue }
     at = profiles[id].partition_point(minutes => minutes >= job.minutes)
     profiles[id].insert(at, job.minutes)
     profile = profiles[id]
@@ -30,7 +32,7 @@ pub fn Outlook.new(jobs: [Job]) -> Outlook {
   }
 }
 
-// The least time from the start of this job's stage to the end of the pipeline.
+// The least time from the start of this job's stage until all that depends on it has ended.
 pub fn Outlook.minutes_from(self, id: Size) -> Int { @profiles[id].sum() }
 
 // `ready` has the jobs that aren't placed, but whose needs all are.

@@ -122,6 +122,10 @@ fn find_upstream(jobs: [Job]) -> List<BitSet> {
   upstream
 }
 
+pub spec fn has_no_priorities(jobs: [Job]) -> Bool {
+  every job in jobs { job.priority is none }
+}
+
 // Whether a job is `other` itself, or something that `other` depends on.
 pub spec fn leads_to(jobs: [Job], id: Int, other: Int) -> Bool {
   id == other or depends_on(jobs, other, id)

@@ -1,7 +1,7 @@
 import bitset { BitSet }
 import ./outlook { Outlook }
 import ./pipeline { Job }
-import ./samples { crowded_pipeline, random_pipeline, wide_pipeline }
+import ./samples { crowded_pipeline, prioritized, random_pipeline, wide_pipeline }
 
 test "a slow job that nothing needs moves beside another slow one" {
   pipeline = Pipeline("shop", [
@@ -80,8 +80,9 @@ test "a quick job gets a stage to itself, even if many slow ones could start wit
 }
 
 test "proposals are safe as they stand, and no stage is empty" (seed: u64, size: u8) {
-  pipeline = each(random_pipeline(seed, size % 13), crowded_pipeline(seed, size % 13))
-  proposed = search.propose(pipeline.jobs)
+  plain = each(random_pipeline(seed, size % 13), crowded_pipeline(seed, size % 13))
+  pipeline = each(plain, prioritized(plain, seed))
+  proposed = search.propose(pipeline)
   expect place(pipeline, proposed) == proposed
   stage_of = choose_stages(pipeline)
   expect stage_of.all(stage => stage == 0 or stage_of.has(stage - 1))
@@ -189,4 +190,79 @@ test "larger pipelines get no slower than they were" {
   }
 
   expect total <= 6232
+}
+
+// The sum of the starts for each priority number in use, then the total, and then the waiting.
+fn merits(jobs: [Job], starts: [Int], total: Int) -> List<Int> {
+  numbers = Set.of(jobs.filter_map(job => job.priority)).keys().sorted()
+  ids = List.filled_by(jobs.size, id => id)
+  numbers.map(number => ids.sum(id => if jobs[id].priority == number { starts[id] } else { 0 }))
+    + [total, starts.sum()]
+}
+
+fn merits_of(pipeline: Pipeline, stage_of: [Size]) -> List<Int> {
+  timeline = timing.in_stages(pipeline.jobs, stage_of)
+  merits(pipeline.jobs, timeline.starts, timeline.total)
+}
+
+// Like `best_possible`, but with the rule on what may come before a priority job. It uses no ranks.
+fn best_with_priorities(jobs: [Job]) -> List<Int>? {
+  all = (1 << jobs.size) - 1
+  var upstream = List<Int>()
+  for job in jobs {
+    var mask = 0
+    for need in job.needs { mask |= upstream[need] | (1 << need) }
+    upstream.push(mask)
+  }
+
+  var may_precede = List.filled(jobs.size, all), rivals = List.filled(jobs.size, 0)
+  for id, job in jobs {
+    for other in 0..id {
+      if job.shares_environment(jobs[other]) { rivals[id] |= 1 << other }
+    }
+
+    number = job.priority else continue
+    may_precede[id] = 0
+    for other, peer in jobs {
+      if peer.priority is some(own) and own <= number {
+        may_precede[id] |= upstream[other] | (1 << other)
+      }
+    }
+  }
+
+  // For each set, these are its best stages' merits, starts and minutes. The rest start after them.
+  var best = List<(List<Int>, List<Int>, Int)?>.filled(all + 1, none)
+  best[0] = (List<Int>(), List.filled(jobs.size, 0), 0)
+  ids = List.filled_by(jobs.size, id => id)
+  for before in 0..all {
+    (_, starts, so_far) = copy best[before] else continue
+    for stage in 1..=all {
+      if (stage & before) != 0 { continue }
+      members = ids.filter(id => ((stage >> id) & 1) == 1)
+      if members.any(id => (upstream[id] & ~before) != 0 or (rivals[id] & stage) != 0) { continue }
+      if members.any(id => (before & ~may_precede[id]) != 0) { continue }
+      done = before | stage
+      end = so_far + (try members.map(id => jobs[id].minutes).max())
+      later_starts = ids.map(id => if ((done >> id) & 1) == 1 { starts[id] } else { end })
+      found = merits(jobs, later_starts, end)
+      if best[done] is some((known, _, _)) and known <= found { continue }
+      best[done] = (found, later_starts, end)
+    }
+  }
+
+  (try best[all]).0
+}
+
+test "small pipelines with priorities get the best possible plan" {
+  set_time_limit(120s)
+  var missed = List<u64>()
+  for seed in u64(0)..1000 {
+    for plain in [random_pipeline(seed, 8), crowded_pipeline(seed, 8)] {
+      pipeline = prioritized(plain, seed)
+      found = merits_of(pipeline, choose_stages(pipeline))
+      if best_with_priorities(pipeline.jobs) != found { missed.push(seed) }
+    }
+  }
+
+  expect missed == []
 }

@@ -1,12 +1,13 @@
-// Looks for stages that finish soon. A stage lasts as long as its longest job, so it often pays to
-// hold a slow job back until it can run beside another slow one.
+// Looks for stages that start the priority jobs soon, and finish soon. A stage lasts as long as its
+// longest job, so it often pays to hold a slow job back until it can run beside another slow one.
 //
 // Finding the very best is NP-hard, so this is a beam search. It builds drafts a stage at a time,
 // and of those that have placed equally many jobs, it goes on with only the most promising. It
 // can miss the best plan, when there are more drafts or next stages than its Effort allows.
 import bitset { BitSet }
 import ./outlook { Outlook }
-import ./pipeline { Job, Minutes }
+import ./pipeline { Job, Minutes, Pipeline, Rank, unranked }
+import ./priorities
 
 // This is roughly how many jobs and needs a search may look at. It isn't a time, so that the same
 // input gives the same stages on every machine.
@@ -36,16 +37,37 @@ type Draft {
   minutes: Int = 0,
   least_total: Int = 0,  // No plan that begins with these stages is quicker than this.
   waiting: i128 = 0,     // This adds up how long every job has waited to start, so far.
+
+  // For each priority number in use, these sum the starts of the placed jobs, and then of all its
+  // jobs, if the rest start as soon as they possibly could.
+  start_sums: List<i128>,
+  least_start_sums: List<i128> = [],
 }
 
-type Search { jobs: [Job], outlook: Outlook, by_urgency: List<Size>, effort: Effort }
+type Search {
+  pipeline: read Pipeline,
+  jobs: [Job],
+  outlooks: Map<Rank, Outlook>,
+  by_urgency: List<Size>,         // This goes by rank first.
+  by_priority: List<List<Size>>,  // These are the jobs of each number in use, lowest first.
+  effort: Effort,
+}
 
 // Returns a stage for each job.
-pub fn propose(jobs: [Job]) -> List<Size> {
-  outlook = Outlook(jobs)
-  urgency = List.filled_by(jobs.size, id => outlook.minutes_from(id))
-  by_urgency = List.filled_by(jobs.size, id => Size(id)).sorted_by(id => -urgency[id])
-  Search { jobs, outlook, by_urgency, effort: effort_for(jobs) }.run()
+pub fn propose(pipeline: Pipeline) -> List<Size> {
+  jobs = pipeline.jobs
+  ranks = pipeline.ranks
+  ids = List.filled_by(jobs.size, id => Size(id))
+  outlooks = Map.of(Set.of(ranks).keys(), rank => (rank, priorities.outlook_for(pipeline, rank)))
+  urgency = ids.map(id => outlook_of(outlooks, ranks[id]).minutes_from(id))
+  by_urgency = ids.sorted_by(id => (ranks[id], -urgency[id]))
+  numbers = Set.of(jobs.filter_map(job => job.priority)).keys().sorted()
+  by_priority = numbers.map(number => ids.filter(id => jobs[id].priority == number))
+  Search { pipeline, jobs, outlooks, by_urgency, by_priority, effort: effort_for(jobs) }.run()
+}
+
+fn outlook_of(outlooks: Map<Rank, Outlook>, rank: Rank) -> read Outlook {
+  outlooks.get(rank) else panic("each rank in use has an outlook")
 }
 
 fn Search.run(self) -> List<Size> {
@@ -53,7 +75,8 @@ fn Search.run(self) -> List<Size> {
   by_placed[0].push(Draft {
     placed: BitSet(),
     stage_of: List.filled(@jobs.size, 0),
-    ready: @ready_after(BitSet()),
+    ready: priorities.allowed_next(@pipeline, BitSet(), @ready_after(BitSet())),
+    start_sums: List.filled(@by_priority.size, 0),
   })
 
   for count in 0..@jobs.size {
@@ -85,10 +108,28 @@ data Group { members: BitSet, length: Minutes }
 fn Search.next_stages(self, draft: Draft) -> List<Group> {
   var stages = List<Group>()
   for leader in @choose_leaders(draft.ready) {
-    add_if_new(edit stages, @fill(leader, draft.ready, @jobs[leader].minutes))
+    length = @least_length(leader, draft.ready)
+    add_if_new(edit stages, @fill(leader, @within_reach(draft.ready, length), length))
   }
 
   stages
+}
+
+// A job's stage has to take all the ready jobs of lower ranks too.
+fn Search.least_length(self, id: Size, ready: [Size]) -> Minutes {
+  var length = @jobs[id].minutes
+  for other in ready {
+    if @pipeline.ranks[other] >= @pipeline.ranks[id] { break }
+    length = max(length, @jobs[other].minutes)
+  }
+
+  length
+}
+
+// A job that's too long for a stage keeps all the higher ranks out of it.
+fn Search.within_reach(self, ready: [Size], length: Minutes) -> [Size] {
+  left_out = ready.first_where(id => @jobs[id].minutes > length) else return ready
+  ready[..ready.partition_point(id => @pipeline.ranks[id] <= @pipeline.ranks[left_out])]
 }
 
 // The jobs to try as the longest of the next stage. If there are too many, those that are nearly as
@@ -141,9 +182,10 @@ fn Search.add_swaps(self, edit stages: List<Group>, ready: [Size]) {
   var at = 0, swaps = 0
   while at < stages.size {
     Group { members, length } = copy stages[at]
-    candidates = members.list() + ready
+    in_reach = @within_reach(ready, length)
+    candidates = members.list() + in_reach
     longest = members.list().filter(id => @jobs[id].minutes == length)
-    for id in ready {
+    for id in in_reach {
       if stages.size >= @effort.choices or swaps >= @effort.swaps { return }
       job = @jobs[id]
       if members.has(id) or job.minutes > length { continue }
@@ -174,17 +216,43 @@ fn Search.extend(self, draft: Draft, stage: Group) -> Draft {
 
   ready = @ready_after(placed)
   minutes = draft.minutes + stage.length
-  least_total = minutes + @outlook.minutes_left(@jobs, placed, ready)
-  waiting = draft.waiting + i128(stage.length) * (@jobs.size - placed.count())
-  Draft { placed, stage_of, ready, stages: draft.stages + 1, minutes, least_total, waiting }
+  var minutes_left = 0, waits = List<Int>()
+  if ready.first() is some(first) {
+    rank = @pipeline.ranks[first]
+    minutes_left = outlook_of(@outlooks, rank).minutes_left(@jobs, placed, ready)
+    if rank != unranked {
+      waits = priorities.least_waits(@pipeline, placed, rank, minutes_left)
+    }
+  }
+
+  var start_sums = draft.start_sums, least_start_sums = List<i128>()
+  for at, ids in @by_priority {
+    start_sums[at] += i128(draft.minutes) * ids.count(id => stage.members.has(id))
+    to_come = ids.sum(id => i128(if placed.has(id) { 0 } else { minutes + waits[id] }))
+    least_start_sums.push(start_sums[at] + to_come)
+  }
+
+  Draft {
+    ready: priorities.allowed_next(@pipeline, placed, ready),
+    waiting: draft.waiting + i128(stage.length) * (@jobs.size - placed.count()),
+    placed,
+    stage_of,
+    stages: draft.stages + 1,
+    minutes,
+    least_total: minutes + minutes_left,
+    start_sums,
+    least_start_sums,
+  }
 }
 
-fn Draft.rank(self) -> (Int, i128, Size) { (@least_total, @waiting, @stages) }
+fn Draft.score(self) -> ([i128], Int, i128, Size) {
+  (@least_start_sums[..], @least_total, @waiting, @stages)
+}
 
-// Keeps the drafts in order of rank. Two that have placed the same jobs have the same future, so
+// Keeps the drafts in order of score. Two that have placed the same jobs have the same future, so
 // only the better one stays.
 fn keep_if_promising(edit drafts: List<Draft>, take draft: Draft, limit: Size) {
-  at = drafts.partition_point(other => other.rank() <= draft.rank())
+  at = drafts.partition_point(other => other.score() <= draft.score())
   if at >= limit { return }
   if drafts.find_where(other => other.placed.key() == draft.placed.key()) is some(twin) {
     if twin < at { return }
