@@ -24,3 +24,19 @@ pub fn newly_blocked(migration: Migration, blocker: Size) -> List<Size> {
 
   blocked
 }
+
+// The jobs that this one now has to wait for, though it doesn't need them, in the schedule's order.
+pub fn still_behind(migration: Migration, id: Size) -> List<Size> {
+  require id < migration.before.jobs.size
+  spec jobs = migration.before.jobs
+  claim every other in result { other < jobs.size }
+  claim every other, job in jobs {
+    result.has(other)
+      == (runs_after(migration.after.stages, jobs[id], job) and not depends_on(jobs, id, other))
+  }
+
+  stage_of = migration.stage_of
+  migration.in_stage_order().filter(other => {
+    stage_of[other] < stage_of[id] and not migration.before.waits_for(id, other)
+  })
+}

@@ -3,7 +3,7 @@ part proofs/migration
 
 import ./pipeline { Job, Pipeline, has_no_priorities, names_differ }
 import ./placement { place_earliest, stage_count }
-import ./plan
+import ./plan { Plan }
 import ./rules
 import ./staged { Stage, StagedPipeline }
 import ./timing { Timeline }
@@ -12,6 +12,7 @@ pub type Migration {
   pub readonly before: Pipeline,
   pub readonly stage_of: List<Size>,
   pub readonly after: StagedPipeline,
+  pub readonly without_priorities: Timeline,
 }
   claim @after.name == @before.name
   claim rules.all_hold(@before.jobs, @after.stages)
@@ -27,9 +28,11 @@ pub fn Migration.new(take pipeline: Pipeline) -> Migration {
       <= timing.in_stages(result.before.jobs, place_earliest(result.before)).total
   }
 
-  stage_of = plan.choose_stages(pipeline)
+  plan = Plan(pipeline)
+  stage_of = plan.stage_of
+  without_priorities = timing.in_stages(pipeline.jobs, plan.without_priorities)
   after = staged.build(pipeline, stage_of)
-  Migration { before: pipeline, stage_of, after }
+  Migration { before: pipeline, stage_of, after, without_priorities }
 }
 
 // When each job starts in the stages that are written, and when the last of those ends.

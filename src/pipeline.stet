@@ -76,6 +76,18 @@ pub fn Pipeline.new(take name: Text, take jobs: List<Job>) -> Pipeline {
   Pipeline { name, ranks: find_ranks(jobs, upstream), jobs, upstream }
 }
 
+pub fn Pipeline.has_priorities(self) -> Bool {
+  claim result == not has_no_priorities(@jobs)
+
+  @jobs.any(job => job.priority is not none)
+}
+
+pub fn Pipeline.without_priorities(self) -> Pipeline {
+  Pipeline(@name, @jobs.map(job => Job { ..job, priority: none })) catch _ {
+    panic("priorities have no bearing on where files come from")
+  }
+}
+
 // Whether one job needs another, directly or through a chain of any length.
 pub spec fn depends_on(jobs: [Job], id: Int, other: Int) -> Bool {
   decreases id

@@ -4,6 +4,16 @@ import ./placement { is_safe, place, place_earliest, respects_priorities }
 import ./search
 import ./timing
 
+// Each job's stage, and the one that it would get if every priority were removed.
+pub data Plan { stage_of: List<Size>, without_priorities: List<Size> }
+
+pub fn Plan.new(pipeline: Pipeline) -> Plan {
+  stage_of = choose_stages(pipeline)
+  if not pipeline.has_priorities() { return Plan { stage_of, without_priorities: stage_of } }
+
+  Plan { stage_of, without_priorities: choose_stages(pipeline.without_priorities()) }
+}
+
 // Jobs only leave their earliest stages if that's an improvement.
 pub fn choose_stages(pipeline: Pipeline) -> List<Size> {
   claim is_safe(pipeline.jobs, result) and respects_priorities(pipeline, result)

@@ -1,6 +1,6 @@
 // Tells a person what the move to stages costs. Here, stages are numbered from 1.
 import unicode
-import ./blocking { newly_blocked }
+import ./blocking { newly_blocked, still_behind }
 import ./migration { Migration }
 import ./missing_files
 import ./pipeline { Job }
@@ -28,6 +28,7 @@ fn sections_for(migration: Migration) -> List<Text> {
 
   [
     summary(migration, times),
+    priority_jobs(migration, times),
     schedule(migration, times),
     carried_files(migration),
     jobs_without_files(migration),
@@ -56,7 +57,30 @@ fn summary(migration: Migration, times: Times) -> Text {
     lines.push("Without shifting jobs, it would take {minutes(saved)} more.")
   }
 
+  longer_by = times.after.total - migration.without_priorities.total
+  if longer_by > 0 {
+    lines.push("Without priorities, it would take {minutes(longer_by)} less.")
+  }
+
   section("Pipeline {migration.before.name}", lines)
+}
+
+fn priority_jobs(migration: Migration, times: Times) -> Text {
+  jobs = migration.before.jobs
+  numbered =
+    migration.in_stage_order().filter_map(id => jobs[id].priority.map(number => (number, id)))
+  var lines = List<Text>()
+  for (number, id) in numbered.sorted_by(((number, _)) => number) {
+    lines.push(
+      "{jobs[id].name} (priority {number}) starts at minute {times.after.starts[id]}, "
+        + "or {migration.without_priorities.starts[id]} without priorities"
+    )
+
+    names = still_behind(migration, id).map(other => jobs[other].name)
+    if not names.is_empty() { lines.push("  still behind: {names.join(", ")}") }
+  }
+
+  section("Priority jobs", lines)
 }
 
 fn schedule(migration: Migration, times: Times) -> Text {
