@@ -11,7 +11,17 @@ pub fn Plan.new(pipeline: Pipeline) -> Plan {
   stage_of = choose_stages(pipeline)
   if not pipeline.has_priorities() { return Plan { stage_of, without_priorities: stage_of } }
 
-  Plan { stage_of, without_priorities: choose_stages(pipeline.without_priorities()) }
+  // The search can miss the best plan, and that mustn't make a priority delay its own jobs.
+  without_priorities = choose_stages(pipeline.without_priorities())
+  adapted = adapt(pipeline, without_priorities)
+  Plan { stage_of: better_of(pipeline, stage_of, adapted), without_priorities }
+}
+
+// Moves less important jobs out of the priority jobs' way, and drops any stage that's left empty.
+fn adapt(pipeline: Pipeline, stage_of: [Size]) -> List<Size> {
+  moved = place(pipeline, stage_of)
+  in_use = Set.of(moved).keys().sorted()
+  place(pipeline, moved.map(stage => in_use.partition_point(other => other < stage)))
 }
 
 // Jobs only leave their earliest stages if that's an improvement.
@@ -25,9 +35,12 @@ pub fn choose_stages(pipeline: Pipeline) -> List<Size> {
   claim result == place_earliest(pipeline)
     or cost(pipeline, result) < cost(pipeline, place_earliest(pipeline))
 
-  earliest = place_earliest(pipeline)
-  shifted = place(pipeline, search.propose(pipeline))
-  if cost(pipeline, shifted) < cost(pipeline, earliest) { shifted } else { earliest }
+  better_of(pipeline, place_earliest(pipeline), place(pipeline, search.propose(pipeline)))
+}
+
+// A tie goes to the first.
+fn better_of(pipeline: Pipeline, take first: List<Size>, take second: List<Size>) -> List<Size> {
+  if cost(pipeline, second) < cost(pipeline, first) { second } else { first }
 }
 
 // The priority jobs' starts matter most, summed for each number. Then comes the pipeline's time,

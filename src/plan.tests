@@ -266,3 +266,51 @@ test "small pipelines with priorities get the best possible plan" {
 
   expect missed == []
 }
+
+// The search alone would start the deployment at minute 1992.
+test "a priority doesn't delay its job, even where the search misses the best plan" {
+  pipeline = Pipeline("shop", [
+    Job { name: "job0", minutes: 30, environments: ["a", "c", "f", "g"] },
+    Job { name: "job1", minutes: 2, environments: ["c", "d", "f", "j"] },
+    Job { name: "job2", minutes: 2, needs: [0, 1], environments: ["a", "d", "f", "g"] },
+    Job { name: "job3", minutes: 480, needs: [0, 1], environments: ["c", "h", "j"] },
+    Job { name: "job4", minutes: 480, environments: ["a", "c", "d", "h", "i", "j"] },
+    Job { name: "job5", minutes: 480, needs: [2, 4], environments: ["h", "i"] },
+    Job { name: "job6", minutes: 13, needs: [1, 5], environments: ["d", "e", "g"] },
+    Job { name: "job7", minutes: 8, environments: ["d"] },
+    Job { name: "job8", minutes: 3, needs: [7], environments: ["f", "i", "j"] },
+    Job { name: "job9", minutes: 1, environments: ["c", "f", "h", "j"] },
+    Job { name: "job10", minutes: 1, needs: [0], environments: ["a", "d", "f", "h", "i", "j"] },
+    Job { name: "job11", minutes: 0, environments: ["i"] },
+    Job { name: "job12", minutes: 2, needs: [0], environments: ["f"] },
+    Job { name: "job13", minutes: 480, needs: [3, 11], environments: ["a", "b", "i"] },
+    Job { name: "job14", minutes: 30, needs: [8], environments: ["b", "c", "e", "h"] },
+    Job { name: "job15", minutes: 5, needs: [0, 1, 7, 9, 11, 13], environments: ["b"] },
+    Job { name: "job16", minutes: 480, environments: ["a", "e"] },
+    Job { name: "job17", minutes: 1, needs: [0, 2], environments: ["a", "h", "i"] },
+    Job { name: "job18", minutes: 8, needs: [7, 11], environments: ["c", "h", "j"] },
+    Job { name: "job19", minutes: 2, needs: [9], environments: ["d", "h", "i"] },
+    Job { name: "deploy", minutes: 9, needs: List.filled_by(20, id => Size(id)), priority: 1 },
+  ])
+
+  plan = Plan(pipeline)
+  expect merits_of(pipeline, plan.without_priorities)[0] == 1990
+  expect merits_of(pipeline, plan.stage_of)[0] == 1990
+}
+
+test "adapting stages leaves none empty, and delays none of the most important jobs" (
+  seed: u64,
+  wishes: [u8; 12],
+) {
+  plain = each(random_pipeline(seed, 12), crowded_pipeline(seed, 12))
+  pipeline = prioritized(plain, seed)
+  given = place(plain, wishes.map(wish => Size(wish % 6)))
+  adapted = adapt(pipeline, given)
+  expect adapted.all(stage => stage == 0 or adapted.has(stage - 1))
+
+  lowest = pipeline.jobs.filter_map(job => job.priority).min() else return
+  (before, after) = (timing.in_stages(plain.jobs, given), timing.in_stages(plain.jobs, adapted))
+  for id, job in pipeline.jobs {
+    if job.priority == lowest { expect after.starts[id] <= before.starts[id] }
+  }
+}
