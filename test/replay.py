@@ -4,7 +4,9 @@
 This covers what the proofs don't: that valid input is accepted, the names of the JSON's fields,
 printing the report, and finishing at a size far beyond that of a real pipeline.
 """
+import itertools
 import json
+import math
 import os
 import random
 import subprocess
@@ -45,6 +47,25 @@ def random_pipeline(seed, size, reach):
     return {"name": f"pipeline{seed}", "jobs": jobs, "approvals": approvals}, upstream
 
 
+def with_priorities(case, share, numbers):
+    """Gives about that share of the jobs a priority from 1 to `numbers`."""
+    old, _ = case
+    rng = random.Random(old["name"])
+    for job in old["jobs"]:
+        if rng.random() < share:
+            job["priority"] = rng.randint(1, numbers)
+    return case
+
+
+def without_priorities(old):
+    jobs = [{key: job[key] for key in job if key != "priority"} for job in old["jobs"]]
+    return {**old, "jobs": jobs}
+
+
+def priorities_of(entries):
+    return {name: entry["priority"] for name, entry in entries.items() if "priority" in entry}
+
+
 def distinct(items):
     return list(dict.fromkeys(items))
 
@@ -65,6 +86,9 @@ def check_stages(old, upstream, stages):
     for kind in ("jobs", "approvals"):
         assert names(step for stage in stages for step in stage[kind]) == names(old[kind])
     before = {entry["name"]: entry for entry in steps(old)}
+    priorities, may_precede, so_far = priorities_of(before), {}, set()
+    for name in sorted(priorities, key=priorities.get):
+        so_far = may_precede[priorities[name]] = so_far | upstream[name] | {name}
     finished, available = set(), set()
     for stage in stages:
         assert steps(stage)
@@ -75,6 +99,8 @@ def check_stages(old, upstream, stages):
         assert handed_on <= available
         for step in stage["jobs"]:
             job = before[step["name"]]
+            assert list(step) == ["name", "minutes", "exclusive", "produces", "receives"]
+            assert "priority" not in job or finished <= may_precede[job["priority"]]
             expected = [
                 (producer, file)
                 for producer in distinct(job.get("files_from", job["needs"]))
@@ -105,10 +131,15 @@ def in_turn_order(old):
     return ordered
 
 
-def earliest_stages(entries):
+def earliest_stages(entries, upstream):
+    priorities, ranks = priorities_of(entries), dict.fromkeys(entries, math.inf)
+    for job in sorted(priorities, key=priorities.get, reverse=True):
+        ranks.update(dict.fromkeys(upstream[job] | {job}, priorities[job]))
     stage_of, taken = {}, set()
-    for name, entry in entries.items():
-        stage = max((stage_of[need] + 1 for need in entry["needs"]), default=1)
+    for name in sorted(entries, key=ranks.get):
+        entry, rank = entries[name], ranks[name]
+        ahead = [stage_of[job] for job, number in priorities.items() if number < rank]
+        stage = max([stage_of[need] + 1 for need in entry["needs"]] + ahead, default=1)
         while any((stage, environment) in taken for environment in entry.get("exclusive", [])):
             stage += 1
         stage_of[name] = stage
@@ -143,21 +174,37 @@ def stage_lengths(entries, stage_of):
     return lengths
 
 
+def stage_numbers(stages):
+    return {step["name"]: at for at, stage in enumerate(stages, 1) for step in steps(stage)}
+
+
+def merits(entries, stage_of):
+    """The sum of the starts for each priority number, then the total, and then the waiting."""
+    begins = [0, *itertools.accumulate(stage_lengths(entries, stage_of))]
+    sums = {}
+    for name, number in priorities_of(entries).items():
+        sums[number] = sums.get(number, 0) + begins[stage_of[name] - 1]
+    waiting = sum(begins[stage - 1] for stage in stage_of.values())
+    return [sums[number] for number in sorted(sums)] + [begins[-1], waiting]
+
+
 def counted(number, noun):
     return f"{number:,} {noun}" + ("" if number == 1 else "s")
 
 
-def expected_report(old, upstream, stages):
+def expected_report(old, upstream, stages, plain_stages):
     """Returns each section's title and lines, as the input and the written stages imply them."""
     entries, approvals = in_turn_order(old), set(names(old["approvals"]))
-    stage_of = {step["name"]: at for at, stage in enumerate(stages, 1) for step in steps(stage)}
+    stage_of, plain_stage_of = stage_numbers(stages), stage_numbers(plain_stages)
     in_order = sorted(entries, key=stage_of.get)
-    earliest, starts = earliest_stages(entries), old_starts(entries)
+    earliest, starts = earliest_stages(entries, upstream), old_starts(entries)
     lengths = stage_lengths(entries, stage_of)
+    plain_lengths = stage_lengths(entries, plain_stage_of)
 
     before = max((starts[name] + entries[name]["minutes"] for name in entries), default=0)
     after, unshifted = sum(lengths), sum(stage_lengths(entries, earliest))
-    assert after <= unshifted
+    assert stage_of == earliest or merits(entries, stage_of) < merits(entries, earliest)
+    assert merits(entries, stage_of)[0] <= merits(entries, plain_stage_of)[0]
     summary = [
         f"Before: {counted(before, 'minute')}",
         f"After: {counted(after, 'minute')} in {counted(len(stages), 'stage')}",
@@ -166,6 +213,20 @@ def expected_report(old, upstream, stages):
     if after < unshifted:
         saved = counted(unshifted - after, "minute")
         summary.append(f"Without shifting jobs, it would take {saved} more.")
+    if sum(plain_lengths) < after:
+        longer_by = counted(after - sum(plain_lengths), "minute")
+        summary.append(f"Without priorities, it would take {longer_by} less.")
+
+    priorities, priority_jobs = priorities_of(entries), []
+    for name in sorted((name for name in in_order if name in priorities), key=priorities.get):
+        stage = stage_of[name]
+        priority_jobs.append(
+            f"{name} (priority {priorities[name]}) starts at minute {sum(lengths[:stage - 1])}, "
+            f"or {sum(plain_lengths[:plain_stage_of[name] - 1])} without priorities"
+        )
+        earlier = [other for other in in_order if stage_of[other] < stage]
+        if behind := [other for other in earlier if other not in upstream[name]]:
+            priority_jobs.append(f"still behind: {', '.join(behind)}")
 
     schedule = ["Stage Job Minutes Old start New start Added wait"] if entries else []
     failures, waits = [], []
@@ -202,6 +263,7 @@ def expected_report(old, upstream, stages):
 
     return [
         (f"Pipeline {old['name']}", summary),
+        ("Priority jobs", priority_jobs),
         ("Schedule", schedule),
         ("Files carried", carried),
         ("Jobs that follow an approval and receive no files", without_files),
@@ -227,25 +289,37 @@ def check_report(sections, printed):
         assert " ".join(line.split()) == expected_line, (line, expected_line)
 
 
-def convert():
-    printed = subprocess.check_output([os.environ["PROGRAM"], "old.json", "new.json"])
+def convert(pipelines):
+    with open("old.json", "w") as file:
+        json.dump({"pipelines": pipelines}, file)
+    printed = subprocess.check_output([os.environ["PROGRAM"], "old.json", "new.json"], timeout=60)
     with open("new.json", encoding="utf-8") as file:
         return json.load(file)["pipelines"], printed.decode()
 
 
 def convert_and_check(cases):
     pipelines = [old for old, _ in cases]
-    with open("old.json", "w") as file:
-        json.dump({"pipelines": pipelines}, file)
-    written, printed = convert()
-    assert convert() == (written, printed), "a second run gave another answer"
+    written, printed = convert(pipelines)
+    assert convert(pipelines) == (written, printed), "a second run gave another answer"
+    stripped = [without_priorities(old) for old in pipelines]
+    written_plain = written if stripped == pipelines else convert(stripped)[0]
     sections = []
-    for (old, upstream), new in zip(cases, written, strict=True):
+    for (old, upstream), new, plain in zip(cases, written, written_plain, strict=True):
         assert new["name"] == old["name"]
+        assert new == plain or old != without_priorities(old)
         check_stages(old, upstream, new["stages"])
-        sections += expected_report(old, upstream, new["stages"])
+        sections += expected_report(old, upstream, new["stages"], plain["stages"])
     check_report(sections + [expected_locks(pipelines)], printed)
 
 
 convert_and_check([random_pipeline(seed, size=seed % 40, reach=seed % 23) for seed in range(300)])
 convert_and_check([random_pipeline(reach, size=1000, reach=reach) for reach in (0, 4, 1000)])
+convert_and_check([
+    with_priorities(
+        random_pipeline(seed, size=seed % 31, reach=seed % 23),
+        share=[0, 0.1, 0.4, 1][seed % 4],
+        numbers=[1, 3, 99][seed % 3],
+    )
+    for seed in range(300)
+])
+convert_and_check([with_priorities(random_pipeline(1, size=3000, reach=3000), 0.3, numbers=99)])
