@@ -71,7 +71,17 @@ pub spec fn are_apart(environments: [Text], others: [Text]) -> Bool {
 pub fn convert(source: [u8]) -> List<Migration> {
   claim if succeeds { converts(source, result) }
 
-  migrations = input.read_pipelines(source).map(pipeline => Migration(pipeline))
+  pipelines = input.read_pipelines(source)
+  var migrations = List<Migration>()
+  for at, pipeline in pipelines {
+    invariant migrations.size == at and every done, migration in migrations {
+      migration.before.name == pipelines[done].name
+        and migration.before.jobs == pipelines[done].jobs
+    }
+
+    migrations.push(Migration(pipeline))
+  }
+
   prove every migration in migrations {
     every entry: PipelineEntry {
       if describes(entry, migration.before) { nothing_starts_early(entry, migration.after.stages) }

@@ -3,7 +3,7 @@ part proofs/migration
 
 import ./pipeline { Job, Pipeline, has_no_priorities, names_differ }
 import ./placement { place_earliest, stage_count }
-import ./plan { Plan }
+import ./plan { Plan, is_better }
 import ./rules
 import ./staged { Stage, StagedPipeline }
 import ./timing { Timeline }
@@ -16,11 +16,20 @@ pub type Migration {
 }
   claim @after.name == @before.name
   claim rules.all_hold(@before.jobs, @after.stages)
+  claim rules.priority_jobs_are_clear(@before.jobs, @after.stages)
   claim rules.stages_match(@before.jobs, @stage_of, @after.stages)
   claim @after.stages.size == stage_count(@stage_of)
 
 pub fn Migration.new(take pipeline: Pipeline) -> Migration {
   claim result.before.name == old pipeline.name and result.before.jobs == old pipeline.jobs
+
+  // Jobs only leave their earliest safe stages for a better plan.
+  claim result.stage_of == place_earliest(result.before)
+    or is_better(
+      result.before.jobs,
+      result.timeline(),
+      timing.in_stages(result.before.jobs, place_earliest(result.before)),
+    )
 
   // Shifting jobs never makes a pipeline slower, unless it's for a priority job's sake.
   claim if has_no_priorities(result.before.jobs) {

@@ -1,4 +1,6 @@
 // Assigns jobs to stages. An assignment, `stage_of`, lists each job's stage, counting from 0.
+part proofs/placement
+
 import ./pipeline { Job, Pipeline, are_rivals, depends_on, unranked }
 
 pub spec fn follows_needs(jobs: [Job], stage_of: [Size]) -> Bool {
@@ -67,13 +69,20 @@ pub fn place(pipeline: Pipeline, wishes: [Size]) -> List<Size> {
 
   var stage_of = List<Size>.filled(wishes.size, 0)
   for rank in 1..unranked + 1 {
+    // A job never moves once it's placed, so the jobs whose turns are over stay settled.
+    invariant are_settled(pipeline, rank, 0, wishes, stage_of)
+
     for id, wish in wishes {
-      if pipeline.ranks[id] == rank {
-        stage_of[id] = first_safe_stage(pipeline, id, wish, stage_of)
-      }
+      invariant are_settled(pipeline, rank, id, wishes, stage_of)
+
+      if pipeline.ranks[id] != rank { continue }
+      spec before = stage_of
+      stage_of[id] = first_safe_stage(pipeline, id, wish, stage_of)
+      proof one_more_is_settled(pipeline, id, wishes, before, stage_of)
     }
   }
 
+  proof open_stages_are_safe(pipeline, stage_of)
   stage_of
 }
 
@@ -96,17 +105,44 @@ fn first_safe_stage(pipeline: Pipeline, id: Size, wish: Size, stage_of: [Size]) 
   claim not is_closed_to(pipeline, id, result, stage_of)
   claim every at in wish..result { is_closed_to(pipeline, id, at, stage_of) }
 
-  job = pipeline.jobs[id]
+  jobs = pipeline.jobs
+  job = jobs[id]
   rank = pipeline.ranks[id]
   var stage = wish, taken = Set<Size>()
-  for other, placed in pipeline.jobs {
+  for other, placed in jobs {
+    invariant every seen in 0..other {
+      if are_rivals(job, jobs[seen]) and goes_before(pipeline, seen, rank, id) {
+        taken.has(stage_of[seen])
+      }
+    }
+
+    invariant every seen in 0..other {
+      if jobs[seen].priority is some(number) and number < rank { stage_of[seen] <= stage }
+    }
+
+    invariant every at in taken { is_closed_to(pipeline, id, at, stage_of) }
+    invariant every at in wish..stage { is_closed_to(pipeline, id, at, stage_of) }
+
     if (pipeline.ranks[other], other) >= (rank, id) { continue }
     if job.shares_environment(placed) { taken.add(stage_of[other]) }
     if placed.priority is some(number) and number < rank { stage = max(stage, stage_of[other]) }
   }
 
-  for need in job.needs { stage = max(stage, stage_of[need] + 1) }
-  while taken.has(stage) { stage += 1 }
+  spec after_priority_jobs = stage
+  for need in job.needs {
+    invariant stage >= after_priority_jobs
+
+    stage = max(stage, stage_of[need] + 1)
+  }
+
+  spec after_needs = stage
+  prove every need in job.needs { stage_of[need] < after_needs }
+  while taken.has(stage) {
+    invariant stage >= after_needs
+
+    stage += 1
+  }
+
   stage
 }
 

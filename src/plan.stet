@@ -1,19 +1,34 @@
 // Chooses the stages for a pipeline.
-import ./pipeline { Pipeline, has_no_priorities, unranked }
+import ./pipeline { Job, Pipeline, has_no_priorities, unranked }
 import ./placement { is_safe, place, place_earliest, respects_priorities }
 import ./search
-import ./timing
+import ./timing { Timeline }
 
 // Each job's stage, and the one that it would get if every priority were removed.
 pub data Plan { stage_of: List<Size>, without_priorities: List<Size> }
 
 pub fn Plan.new(pipeline: Pipeline) -> Plan {
+  claim is_safe(pipeline.jobs, result.stage_of) and respects_priorities(pipeline, result.stage_of)
+  claim result.stage_of == place_earliest(pipeline)
+    or is_better(
+      pipeline.jobs,
+      timing.in_stages(pipeline.jobs, result.stage_of),
+      timing.in_stages(pipeline.jobs, place_earliest(pipeline)),
+    )
+
   stage_of = choose_stages(pipeline)
   if not pipeline.has_priorities() { return Plan { stage_of, without_priorities: stage_of } }
 
   // The search can miss the best plan, and that mustn't make a priority delay its own jobs.
   without_priorities = choose_stages(pipeline.without_priorities())
   adapted = adapt(pipeline, without_priorities)
+  proof better_is_transitive(
+    pipeline.jobs,
+    timing.in_stages(pipeline.jobs, adapted),
+    timing.in_stages(pipeline.jobs, stage_of),
+    timing.in_stages(pipeline.jobs, place_earliest(pipeline)),
+  )
+
   Plan { stage_of: better_of(pipeline, stage_of, adapted), without_priorities }
 }
 
@@ -33,24 +48,75 @@ pub fn choose_stages(pipeline: Pipeline) -> List<Size> {
   }
 
   claim result == place_earliest(pipeline)
-    or cost(pipeline, result) < cost(pipeline, place_earliest(pipeline))
+    or is_better(
+      pipeline.jobs,
+      timing.in_stages(pipeline.jobs, result),
+      timing.in_stages(pipeline.jobs, place_earliest(pipeline)),
+    )
 
   better_of(pipeline, place_earliest(pipeline), place(pipeline, search.propose(pipeline)))
 }
 
 // A tie goes to the first.
 fn better_of(pipeline: Pipeline, take first: List<Size>, take second: List<Size>) -> List<Size> {
-  if cost(pipeline, second) < cost(pipeline, first) { second } else { first }
+  jobs = pipeline.jobs
+  if beats(jobs, timing.in_stages(jobs, second), timing.in_stages(jobs, first)) {
+    second
+  } else {
+    first
+  }
+}
+
+pub spec fn start_sum(jobs: [Job], number: Int, timeline: Timeline) -> Int {
+  range_list(0, jobs.size).sum(id => {
+    if jobs.get(id) is some(job) and job.priority == number {
+      timeline.starts.get(id) else 0
+    } else {
+      0
+    }
+  })
+}
+
+pub spec fn are_tied_below(limit: Int, jobs: [Job], a: Timeline, b: Timeline) -> Bool {
+  every number in 1..limit { start_sum(jobs, number, a) == start_sum(jobs, number, b) }
 }
 
 // The priority jobs' starts matter most, summed for each number. Then comes the pipeline's time,
 // and then how long all its jobs wait to start.
-fn cost(pipeline: Pipeline, stage_of: [Size]) -> (List<i128>, Int, i128) {
-  timeline = timing.in_stages(pipeline.jobs, stage_of)
-  var start_sums = List<i128>.filled(unranked, 0)
-  for id, job in pipeline.jobs {
-    if job.priority is some(number) { start_sums[number] += timeline.starts[id] }
+pub spec fn is_better(jobs: [Job], a: Timeline, b: Timeline) -> Bool {
+  (any number in 1..100 {
+    are_tied_below(number, jobs, a, b) and start_sum(jobs, number, a) < start_sum(jobs, number, b)
+  })
+    or (are_tied_below(100, jobs, a, b)
+      and (a.total < b.total or (a.total == b.total and a.starts.sum() < b.starts.sum())))
+}
+
+proof fn better_is_transitive(jobs: [Job], a: Timeline, b: Timeline, c: Timeline) {
+  claim if is_better(jobs, a, b) and is_better(jobs, b, c) { is_better(jobs, a, c) }
+}
+
+fn beats(jobs: [Job], a: Timeline, b: Timeline) -> Bool {
+  require a.starts.size == jobs.size and b.starts.size == jobs.size
+  claim result == is_better(jobs, a, b)
+
+  for number in 1..unranked {
+    invariant are_tied_below(number, jobs, a, b)
+
+    (of_a, of_b) = (add_starts(jobs, number, a), add_starts(jobs, number, b))
+    if of_a != of_b { return of_a < of_b }
   }
 
-  (start_sums, timeline.total, timeline.starts.sum(start => i128(start)))
+  (a.total, a.starts.sum(start => i128(start))) < (b.total, b.starts.sum(start => i128(start)))
+}
+
+fn add_starts(jobs: [Job], number: Int, timeline: Timeline) -> i128 {
+  require timeline.starts.size == jobs.size
+  claim result == start_sum(jobs, number, timeline)
+
+  var sum: i128 = 0
+  for id, job in jobs {
+    if job.priority == number { sum += timeline.starts[id] }
+  }
+
+  sum
 }

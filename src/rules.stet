@@ -1,6 +1,6 @@
 // The rules in NOTES.md, stated between the old jobs and the stages that are written. They find
 // jobs by name, as the new service does, and know nothing of how the stages were chosen.
-import ./pipeline { Job, depends_on }
+import ./pipeline { Job, depends_on, leads_to }
 import ./staged { ApprovalStep, JobStep, Stage }
 import ./transfers { File, is_produced_by_any }
 
@@ -46,6 +46,20 @@ pub spec fn runs_after(stages: [Stage], job: Job, other: Job) -> Bool {
   every at, stage in stages {
     if runs(stage, job) {
       any earlier in 0..at { runs(stages[earlier], other) }
+    }
+  }
+}
+
+// Every step in an earlier stage than a priority job is a job at least as important, or something
+// that such a job depends on.
+pub spec fn priority_jobs_are_clear(jobs: [Job], stages: [Stage]) -> Bool {
+  every job in jobs {
+    every id, step in jobs {
+      if job.priority is some(number) and runs_after(stages, job, step) {
+        any other, peer in jobs {
+          peer.priority is some(own) and own <= number and leads_to(jobs, id, other)
+        }
+      }
     }
   }
 }

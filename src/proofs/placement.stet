@@ -1,0 +1,96 @@
+// Why a job's stage only depends on the jobs whose turns came first, and why that makes it safe.
+part of placement
+
+// Each job whose turn comes before this rank and id is in its first open stage.
+spec fn are_settled(
+  pipeline: Pipeline,
+  rank: Int,
+  id: Int,
+  wishes: [Size],
+  stage_of: [Size],
+) -> Bool {
+  stage_of.size == wishes.size and every done, wish in wishes {
+    if goes_before(pipeline, done, rank, id) { is_first_open(pipeline, done, wish, stage_of) }
+  }
+}
+
+spec fn differ_only_at(id: Int, before: [Size], after: [Size]) -> Bool {
+  after.size == before.size
+    and every other, stage in before { other == id or after[other] == stage }
+}
+
+proof fn needs_are_inherited(jobs: [Job], top: Int, id: Int, need: Size) {
+  require 0 <= id < jobs.size and need < id and jobs[id].needs.has(need)
+  claim if depends_on(jobs, top, id) { depends_on(jobs, top, need) }
+  decreases top
+
+  prove depends_on(jobs, id, need)
+
+  if 0 <= top < jobs.size {
+    prove every next in jobs[top].needs {
+      if next < top and depends_on(jobs, next, id) { depends_on(jobs, next, need) }
+    } by {
+      needs_are_inherited(jobs, next, id, need)
+    }
+  }
+}
+
+proof fn needs_go_first(pipeline: Pipeline, id: Int, need: Size) {
+  spec jobs = pipeline.jobs
+
+  require 0 <= id < jobs.size and jobs[id].needs.has(need)
+
+  claim goes_before(pipeline, need, pipeline.ranks[id], id)
+
+  prove depends_on(jobs, id, need)
+  prove every top in 0..jobs.size {
+    if depends_on(jobs, top, id) { depends_on(jobs, top, need) }
+  } by {
+    needs_are_inherited(jobs, top, id, need)
+  }
+}
+
+proof fn later_turns_close_nothing(
+  pipeline: Pipeline,
+  done: Int,
+  id: Size,
+  before: [Size],
+  after: [Size],
+) {
+  require id < before.size and before.size == pipeline.jobs.size, differ_only_at(id, before, after)
+  require done == id or goes_before(pipeline, done, pipeline.ranks[id], id)
+  claim every at: Int {
+    is_closed_to(pipeline, done, at, after) == is_closed_to(pipeline, done, at, before)
+  }
+
+  if pipeline.jobs[done].needs.has(id) { needs_go_first(pipeline, done, id) }
+  prove if pipeline.jobs[id].priority is some(number) { pipeline.ranks[id] <= number }
+}
+
+proof fn one_more_is_settled(
+  pipeline: Pipeline,
+  id: Size,
+  wishes: [Size],
+  before: [Size],
+  after: [Size],
+) {
+  require id < before.size and before.size == pipeline.jobs.size, differ_only_at(id, before, after)
+  require are_settled(pipeline, pipeline.ranks[id], id, wishes, before)
+  require not is_closed_to(pipeline, id, after[id], before)
+  require every at in wishes[id]..after[id] { is_closed_to(pipeline, id, at, before) }
+  claim are_settled(pipeline, pipeline.ranks[id], id + 1, wishes, after)
+
+  prove every done in 0..wishes.size {
+    if goes_before(pipeline, done, pipeline.ranks[id], id + 1) {
+      is_first_open(pipeline, done, wishes[done], after)
+    }
+  } by {
+    later_turns_close_nothing(pipeline, done, id, before, after)
+  }
+}
+
+proof fn open_stages_are_safe(pipeline: Pipeline, stage_of: [Size]) {
+  require stage_of.size == pipeline.jobs.size
+  require every id, stage in stage_of { not is_closed_to(pipeline, id, stage, stage_of) }
+  claim is_safe(pipeline.jobs, stage_of) and respects_priorities(pipeline, stage_of)
+}
