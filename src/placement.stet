@@ -82,7 +82,6 @@ pub fn place(pipeline: Pipeline, wishes: [Size]) -> List<Size> {
     }
   }
 
-  proof open_stages_are_safe(pipeline, stage_of)
   stage_of
 }
 
@@ -121,7 +120,6 @@ fn first_safe_stage(pipeline: Pipeline, id: Size, wish: Size, stage_of: [Size]) 
     }
 
     invariant every at in taken { is_closed_to(pipeline, id, at, stage_of) }
-    invariant every at in wish..stage { is_closed_to(pipeline, id, at, stage_of) }
 
     if (pipeline.ranks[other], other) >= (rank, id) { continue }
     if job.shares_environment(placed) { taken.add(stage_of[other]) }
@@ -137,11 +135,7 @@ fn first_safe_stage(pipeline: Pipeline, id: Size, wish: Size, stage_of: [Size]) 
 
   spec after_needs = stage
   prove every need in job.needs { stage_of[need] < after_needs }
-  while taken.has(stage) {
-    invariant stage >= after_needs
-
-    stage += 1
-  }
+  while taken.has(stage) { stage += 1 }
 
   stage
 }

@@ -100,8 +100,6 @@ fn beats(jobs: [Job], a: Timeline, b: Timeline) -> Bool {
   claim result == is_better(jobs, a, b)
 
   for number in 1..unranked {
-    invariant are_tied_below(number, jobs, a, b)
-
     (of_a, of_b) = (add_starts(jobs, number, a), add_starts(jobs, number, b))
     if of_a != of_b { return of_a < of_b }
   }

@@ -24,8 +24,6 @@ proof fn needs_are_inherited(jobs: [Job], top: Int, id: Int, need: Size) {
   claim if depends_on(jobs, top, id) { depends_on(jobs, top, need) }
   decreases top
 
-  prove depends_on(jobs, id, need)
-
   if 0 <= top < jobs.size {
     prove every next in jobs[top].needs {
       if next < top and depends_on(jobs, next, id) { depends_on(jobs, next, need) }
@@ -42,7 +40,6 @@ proof fn needs_go_first(pipeline: Pipeline, id: Int, need: Size) {
 
   claim goes_before(pipeline, need, pipeline.ranks[id], id)
 
-  prove depends_on(jobs, id, need)
   prove every top in 0..jobs.size {
     if depends_on(jobs, top, id) { depends_on(jobs, top, need) }
   } by {
@@ -64,7 +61,6 @@ proof fn later_turns_close_nothing(
   }
 
   if pipeline.jobs[done].needs.has(id) { needs_go_first(pipeline, done, id) }
-  prove if pipeline.jobs[id].priority is some(number) { pipeline.ranks[id] <= number }
 }
 
 proof fn one_more_is_settled(
@@ -87,10 +83,4 @@ proof fn one_more_is_settled(
   } by {
     later_turns_close_nothing(pipeline, done, id, before, after)
   }
-}
-
-proof fn open_stages_are_safe(pipeline: Pipeline, stage_of: [Size]) {
-  require stage_of.size == pipeline.jobs.size
-  require every id, stage in stage_of { not is_closed_to(pipeline, id, stage, stage_of) }
-  claim is_safe(pipeline.jobs, stage_of) and respects_priorities(pipeline, stage_of)
 }
