@@ -10,7 +10,10 @@ import ./pipeline { Pipeline, Rank, unranked }
 
 // `ready` has the jobs whose needs are placed, in order of rank. This keeps each that can share a
 // stage with all that's left of the lower ranks.
-pub fn allowed_next(pipeline: Pipeline, placed: BitSet, ready: [Size]) -> List<Size> {
+pub fn allowed_next(pipeline: Pipeline, placed: BitSet, take ready: List<Size>) -> List<Size> {
+  // This spares a pipeline without priorities the work below.
+  if ready.is_empty() or pipeline.ranks[ready[0]] == unranked { return ready }
+
   var allowed = List<Size>(), in_use = Set<Text>(), checked = 0
   for peers in ready.chunks_by(id => pipeline.ranks[id]) {
     if not allowed.is_empty() {
