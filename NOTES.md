@@ -21,10 +21,11 @@ None.
 - Both files are JSON of our own design, as README.md gives them.
 - A job receives the files of its direct needs, unless it has `files_from`. Files don't pass through an approval.
 - A file is known by its producer and its name, so a job that received one name from two producers still receives both.
-- An approval may hold up work that it didn't guard, and the report lists each case. A job without a priority may be shifted behind an approval that it could have run before.
+- An approval may hold up work that it didn't guard, and the report lists each case. A job may be shifted behind an approval that it could have run before, unless priorities forbid it.
 - Names are printed as they are, even with commas.
 - Pipelines have a few thousand jobs at most, and none is refused for its size. Time and memory grow with the square of the size.
 - Of the plans that the search finds, the order of preference is the least sum of starts for the jobs of each priority number, lowest number first, then the shortest total time, and then the least waiting summed over all jobs. The search's effort is limited, so a quicker plan may exist. The chosen one may have more stages than the fewest possible. The same input always gives the same stages.
+- The stages without priorities are one of the plans that are tried, with less important steps moved out of the way. So the jobs with the lowest number never start later, in sum, than without priorities. One of them may, and so may those with higher numbers.
 - A job counts as shifted if it isn't in its earliest safe stage, where steps take turns by rank, and then in the input's order, with each one's needs moved ahead of it. Each takes the first stage that follows its needs, has its environments free, and isn't before any job whose priority number is below its rank.
 - All times assume enough runners, and that carrying a file takes no time.
 - The old times include waiting for exclusive environments. They ignore priorities. A free environment goes to the job that has been ready longest, and ties go by the input's order, with each one's needs moved ahead of it. Stages may find a better order, and then the report says "Saved" in place of "Added".

@@ -18,6 +18,7 @@ The file is `{"pipelines": [...]}`, as in [the example](example/pipelines.json).
 | `produces` | The files that it makes. |
 | `files_from` | The jobs whose files it receives, which it has to depend on, directly or not. Without this, it receives the files of the jobs in `needs`. |
 | `exclusive` | The environments that it can't share. |
+| `priority` | A whole number from 1, the most important, to 99. See [Priorities](#priorities). |
 
 An approval has just `name`, `minutes` (the typical wait for a person) and `needs`. It guards everything that depends on it.
 
@@ -39,6 +40,41 @@ Files don't pass through an approval. So the report lists each job that has no `
 
 Any `files_from`, even `[]`, keeps a job off that list. A job that receives some file is never listed, even if it lacks the one that it needs.
 
+## Priorities
+Stages are chosen for total time, which can leave a release waiting behind unrelated work. A `priority` prevents that. Here, `deploy` would otherwise wait eight hours for `legal`:
+
+    {"pipelines": [{"name": "shop",
+      "jobs": [
+        {"name": "build", "minutes": 5, "produces": ["shop.tar"]},
+        {"name": "test", "minutes": 10, "needs": ["build"]},
+        {"name": "scan", "minutes": 9, "needs": ["build"]},
+        {"name": "deploy", "minutes": 8, "needs": ["test"], "files_from": ["build"], "priority": 1},
+        {"name": "feed", "minutes": 4, "needs": ["legal"]}],
+      "approvals": [{"name": "legal", "minutes": 480, "needs": ["build"]}]}]}
+
+The report begins:
+
+    Pipeline shop
+      Before: 489 minutes
+      After:  499 minutes in 4 stages
+      Added:  10 minutes
+      Without priorities, it would take 6 minutes less.
+
+    Priority jobs
+      deploy (priority 1) starts at minute 15, or 485 without priorities
+
+A step is a job or an approval. Its *rank* is the lowest priority number among itself and the jobs that depend on it, directly or not. If there's none, it ranks after every number. Only steps of rank N or lower may be in an earlier stage than a job of priority N. Others share its stage or follow it, even where running earlier would cost no time. Jobs may share a number, and priorities only affect their own pipeline.
+
+Among such plans, restage prefers, in this order:
+
+1. The least sum of the starts of the jobs with the lowest priority number, and then likewise for each next number.
+2. The shortest total time.
+3. The least waiting, summed over all steps.
+
+A priority job can still follow one that's at least as important, and what that one depends on. A `still behind:` line then names every step in an earlier stage that the job doesn't depend on.
+
+**What follows a priority job, such as its smoke test, isn't kept clear unless it's given a priority too.**
+
 ## What's proved, and what's tested
 ### Proved
 These hold of every input that's accepted, from the bytes that are read to the JSON that's handed over to be saved:
@@ -49,14 +85,16 @@ These hold of every input that's accepted, from the bytes that are read to the J
 - Every job keeps its environments and produced files, and receives exactly the same files from the same producers. Each file that a stage receives or carries is handed on by the stage before, and none is carried unless a later job receives it.
 - No two environments' names in the file differ only in the case of A to Z, or in spaces at their ends.
 - Jobs that share an exclusive environment never share a stage, and nor do jobs whose environments differ only in those ways.
-- Shifting never makes the stages take longer than putting each job in its earliest safe stage.
+- Every step in an earlier stage than a priority job is a job at least as important, or something that such a job depends on.
+- Steps only leave their earliest safe stages for a plan that's better by the order above. So shifting never makes a pipeline without priorities take longer.
 
 No file but the output is written, and only after the system has said that it isn't the input. A conversion only exits with 0 if that write succeeded.
 
-The report is made from the stages that were saved, and three things behind it are proved:
+The report is made from the stages that were saved, and four things behind it are proved:
 
 - The new total and each job's new start add up the longest step of each stage that they wait for.
 - The list of what a failure newly blocks has exactly the jobs and approvals in later stages that don't depend on it.
+- The list of what a priority job is still behind has exactly the steps in earlier stages that it doesn't depend on.
 - The list of jobs that follow an approval and receive no files has every job that's described above, and no other. Each has exactly the producers that it depends on.
 
 src/document.stet ties the input to a graph, src/rules.stet ties the graph to the stages, and src/conversion.stet and src/main.stet join them. The proofs are about runs that finish, so they don't rule out a crash or a wrong refusal.
@@ -68,5 +106,6 @@ A library puts the jobs in dependency order, and isn't proved to. If its answer 
 - That valid input is accepted, and invalid input is refused with the right message and exit code.
 - That the JSON's fields have the names and defaults above, and that the file is saved whole. test/large_output.py reads back one of 134 MB.
 - That no stage is empty, and no file is listed twice.
-- The old times, against a minute-by-minute model, and all of the report's text, including which numbers and lists it prints, and their order. test/replay.py compares each line with a model's, for up to 1,000 jobs in a pipeline.
-- How quick the stages are. The search is a heuristic. It matches an exhaustive search, in time and then in waiting, on 200 pipelines of 8 jobs and on 1,000 of 7 jobs that compete for environments. Of wide pipelines that were made to fit known stages, it finds the best time for 60 of 30 to 89 jobs, and comes within 5% for 10 of 400 jobs. It can miss the best on others, above all on large ones, and nothing bounds by how much.
+- The old times, against a minute-by-minute model, and all of the report's text, including which numbers and lists it prints, and their order. test/replay.py compares each line with a model's, for up to 3,000 jobs in a pipeline.
+- That the times "without priorities" are those of the same file with its priorities removed, and that the jobs with the lowest number never start later, in sum, than they do there.
+- How quick the stages are. The search is a heuristic. It matches an exhaustive search, in time and then in waiting, on 200 pipelines of 8 jobs and on 1,000 of 7 jobs that compete for environments. With priorities, it matches one on 2,000 pipelines of 8 steps. Of wide pipelines that were made to fit known stages, it finds the best time for 60 of 30 to 89 jobs, and comes within 5% for 10 of 400 jobs. It can miss the best on others, above all on large ones, and nothing bounds by how much.
