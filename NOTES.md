@@ -1,26 +1,31 @@
 # Notes
 
 ## Open questions about the spec
-None.
+- What should happen when a job that remains receives files from a retired one? The ticket lets other steps name a retired job in `needs`, but SPEC.md says that every job receives files from the same producers as before (rule 3). For now the rule wins, and the file is refused, even if the files only come by way of `needs`. A `files_from` that leaves the retired job out gets it accepted.
 
 ## Rules that must always hold
-1. Every job and approval is in the new pipeline exactly once.
-2. Every job runs in a later stage than everything it depends on.
-3. Every job receives its files from the same producers as before, and no file is dropped on the way.
+1. Every approval, and every job that isn't retired, is in the new pipeline exactly once. No retired job is.
+2. Every job runs in a later stage than every remaining step that it depends on, even by way of retired jobs.
+3. Every job that remains receives its files from the same producers as before, and no file is dropped on the way.
 4. No job escapes an approval that used to guard it.
 5. Jobs that share an exclusive environment never share a stage.
 6. The chosen plan is never worse than the earliest safe stages, by the order of preference below. So shifting jobs never makes a pipeline without priorities slower.
 7. The report names every failure that would now block unrelated work, and no others.
 8. The report's new times and stages are those of the pipelines that are written.
 9. No accepted file has two environment names that differ only in the case of A to Z, or in spaces at their ends.
-10. The report lists each job that has no `files_from`, has an approval in its own `needs`, receives no files, and depends, directly or not, on a job that produces some. It lists no other job there.
+10. The report lists each remaining job that has no `files_from`, has an approval in its own `needs`, receives no files, and depends, directly or not, on a remaining job that produces some. It lists no other job there.
 11. Every step in an earlier stage than a priority job is a job at least as important, or something that such a job depends on.
 12. Priorities change nothing for a pipeline that has none: not its stages, its report or how quickly it converts.
+13. The "Retired" line names exactly the jobs that were left out.
+14. Retiring changes nothing for a file that has no retired jobs: not its output, its report or how quickly it converts.
 
 ## Other rules
 - Both files are JSON of our own design, as README.md gives them.
 - A job receives the files of its direct needs, unless it has `files_from`. Files don't pass through an approval.
 - A file is known by its producer and its name, so a job that received one name from two producers still receives both.
+- A dependency by way of retired jobs still counts for ranks, "still behind" and what a failure newly blocks. It brings no files, and doesn't put an approval in a job's own `needs`.
+- The steps that remain keep the order that they'd have if no job were retired, both within a stage and in taking turns. So a retired job's needs are still moved ahead of its place in the input.
+- `files_from` may name a retired job that produces nothing. A retired job's environments still have to be spelled as the others are.
 - An approval may hold up work that it didn't guard, and the report lists each case. A job may be shifted behind an approval that it could have run before, unless priorities forbid it.
 - Names are printed as they are, even with commas.
 - Pipelines have a few thousand jobs at most, and none is refused for its size. Time and memory grow with the square of the size.
