@@ -15,6 +15,7 @@ pub data JobEntry {
   name: Name,
   minutes: Minutes,
   priority: Priority? = none,
+  retired: Bool = false,
   needs: List<Name> = [],
   exclusive: List<Name> = [],
   produces: List<Name> = [],

@@ -78,6 +78,7 @@ fn first_repeated(names: [Name]) -> Text? {
 fn resolve(written: PipelineEntry) -> Pipeline {
   claim if succeeds { describes(written, result) }
 
+  retired = retired_names(written.jobs)
   check_producers_exist(written.jobs)
   approval_names = Set.of(written.approvals.map(approval => approval.name))
   unordered = written.jobs + written.approvals.map(approval => as_job(approval))
@@ -85,7 +86,7 @@ fn resolve(written: PipelineEntry) -> Pipeline {
   jobs = to_jobs(entries, approval_names)
   proof graph_has_the_entries(written, unordered, entries, approval_names, jobs)
 
-  Pipeline(written.name, jobs) catch e {
+  Pipeline(written.name, jobs, retired) catch e {
     fail Invalid {
       message: "\"{e.job}\" takes files from \"{e.producer}\", but doesn't depend on it",
     }
@@ -113,6 +114,20 @@ fn to_jobs(entries: [JobEntry], approval_names: Set<Name>) -> List<Job> {
     files_from: to_ids(entry.listed_producers() else entry.needs, ids),
     omits_files_from: entry.listed_producers() is none,
   })
+}
+
+fn retired_names(jobs: [JobEntry]) -> List<Text> {
+  var names = List<Text>()
+  for job in jobs {
+    if not job.retired { continue }
+    if job.priority is not none {
+      fail Invalid { message: "\"{job.name}\" is retired, so it can't have a priority" }
+    }
+
+    names.push(job.name)
+  }
+
+  names
 }
 
 fn check_producers_exist(jobs: [JobEntry]) {

@@ -203,3 +203,49 @@ test "a null files_from counts as left out, though a null priority doesn't" {
   start = `"jobs": [{"name": "a", "minutes": 1}, {"name": "b", "minutes": 1, "needs": ["a"]`
   expect jobs_of(start + `, "files_from": null}]`) == jobs_of(start + `}]`)
 }
+
+test "retired jobs are listed in the input's order, and false is the same as leaving it out" {
+  start = `"jobs": [{"name": "post", "minutes": 1, "needs": ["warm"], "retired": true},`
+    + `{"name": "warm", "minutes": 1, "retired": true},`
+    + `{"name": "build", "minutes": 1, "priority": 1`
+  ending = each(`}]`, `, "retired": false}]`)
+  expect read_pipelines(document(start + ending))[0].retired == ["post", "warm"]
+}
+
+test "retired can only be true or false" {
+  start = `{"name": "warm-cache", "minutes": 6, "retired": `
+  place = `"pipelines[0].jobs[0].retired": `
+  for value in [`"yes"`, `"true"`, "1", "0", "[]"] {
+    expect refusal_of_jobs(start + value + `}, {"name": "build", "minutes": 5}`)
+      == place + "must be true or false"
+  }
+
+  expect refusal_of_jobs(start + `null}`) == place + "is null"
+}
+
+test "an approval can't say whether it's retired" {
+  start = `"jobs": [], "approvals": [{"name": "ok", "minutes": 30, "retired": `
+  expect refusal(document(start + each("true", "false", "null") + `}]`))
+    == `"pipelines[0].approvals[0]": line 1: the name at column 89 isn't allowed here`
+}
+
+test "a retired job can't have a priority" {
+  expect refusal_of_jobs(
+    `{"name": "warm-cache", "minutes": 6, "priority": 1, "retired": true},`
+      + `{"name": "build", "minutes": 5}`
+  ) == `pipeline "shop": "warm-cache" is retired, so it can't have a priority`
+}
+
+test "a retired job's other fields are checked as any job's are" {
+  start = `{"name": "build", "minutes": 5, "exclusive": ["prod"]},`
+    + `{"name": "post-status", "minutes": 1, "retired": true, `
+  expect refusal_of_jobs(start + `"needs": ["biuld"]}`)
+    == `pipeline "shop": "post-status" needs "biuld", which isn't a job or an approval`
+  expect refusal_of_jobs(start + `"needs": ["post-status"]}`)
+    == `pipeline "shop": the dependencies form a cycle: "post-status" needs "post-status"`
+  expect refusal_of_jobs(start + `"files_from": ["build"]}`)
+    == `pipeline "shop": "post-status" takes files from "build", but doesn't depend on it`
+  expect refusal_of_jobs(start + `"exclusive": ["Prod"]}`)
+    == `environment "Prod" (job "post-status" of pipeline "shop") is also spelled `
+      + `"prod" (job "build" of pipeline "shop")`
+}

@@ -24,6 +24,7 @@ pub const unranked = 100
 pub type Pipeline {
   pub readonly name: Text,
   pub readonly jobs: List<Job>,
+  pub readonly retired: List<Text>,  // These jobs only serve the old service. In the input's order.
   pub readonly ranks: List<Rank>,
   upstream: List<BitSet>,
 }
@@ -54,7 +55,11 @@ pub spec fn files_come_from_upstream(jobs: [Job]) -> Bool {
   }
 }
 
-pub fn Pipeline.new(take name: Text, take jobs: List<Job>) -> Pipeline {
+pub fn Pipeline.new(
+  take name: Text,
+  take jobs: List<Job>,
+  take retired: List<Text> = [],
+) -> Pipeline {
   require every id, job in jobs {
     every need in job.needs { need < id }
   }
@@ -63,7 +68,9 @@ pub fn Pipeline.new(take name: Text, take jobs: List<Job>) -> Pipeline {
     every other in 0..id { jobs[other].name != job.name }
   }
 
-  claim if succeeds { result.name == old name and result.jobs == old jobs }
+  claim if succeeds {
+    result.name == old name and result.jobs == old jobs and result.retired == old retired
+  }
 
   upstream = find_upstream(jobs)
   for id, job in jobs {
@@ -73,7 +80,7 @@ pub fn Pipeline.new(take name: Text, take jobs: List<Job>) -> Pipeline {
     }
   }
 
-  Pipeline { name, ranks: find_ranks(jobs, upstream), jobs, upstream }
+  Pipeline { name, ranks: find_ranks(jobs, upstream), jobs, retired, upstream }
 }
 
 pub fn Pipeline.has_priorities(self) -> Bool {
@@ -83,7 +90,7 @@ pub fn Pipeline.has_priorities(self) -> Bool {
 }
 
 pub fn Pipeline.without_priorities(self) -> Pipeline {
-  Pipeline(@name, @jobs.map(job => Job { ..job, priority: none })) catch _ {
+  Pipeline(@name, @jobs.map(job => Job { ..job, priority: none }), @retired) catch _ {
     panic("priorities have no bearing on where files come from")
   }
 }
