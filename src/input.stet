@@ -7,7 +7,7 @@ import ./document {
   ApprovalEntry, Document, JobEntry, Name, PipelineEntry, are_ids_of, are_same_names, describes,
   has_the_entries, is_that_approval, is_that_job,
 }
-import ./pipeline { Job, Pipeline }
+import ./pipeline { Job, Pipeline, RetiredProducer, UnrelatedProducer }
 import ./spelling
 
 pub data Invalid { message: Text }
@@ -87,9 +87,14 @@ fn resolve(written: PipelineEntry) -> Pipeline {
   proof graph_has_the_entries(written, unordered, entries, approval_names, jobs)
 
   Pipeline(written.name, jobs, retired) catch e {
-    fail Invalid {
-      message: "\"{e.job}\" takes files from \"{e.producer}\", but doesn't depend on it",
+    message = match e {
+      UnrelatedProducer(link) =>
+        "\"{link.job}\" takes files from \"{link.producer}\", but doesn't depend on it"
+      RetiredProducer(link) =>
+        "\"{link.job}\" takes files from \"{link.producer}\", which is retired"
     }
+
+    fail Invalid { message }
   }
 }
 

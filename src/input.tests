@@ -249,3 +249,35 @@ test "a retired job's other fields are checked as any job's are" {
     == `environment "Prod" (job "post-status" of pipeline "shop") is also spelled `
       + `"prod" (job "build" of pipeline "shop")`
 }
+
+fn refusal_after_retired_producer(fields: Str) -> Text {
+  refusal_of_jobs(
+    `{"name": "pack", "minutes": 5, "produces": ["shop.tar"], "retired": true},`
+      + `{"name": "warm", "minutes": 1, "needs": ["pack"], "retired": true},`
+      + `{"name": "deploy", "minutes": 8, `
+      + fields
+      + `}`
+  )
+}
+
+test "a job that remains can't lose its files to a retirement" {
+  fields = each(
+    `"needs": ["pack"]`,
+    `"needs": ["pack"], "files_from": null`,
+    `"needs": ["warm"], "files_from": ["warm", "pack"]`,
+  )
+
+  expect refusal_after_retired_producer(fields)
+    == `pipeline "shop": "deploy" takes files from "pack", which is retired`
+}
+
+test "a producer may be retired if no job that remains receives its files" {
+  fields = each(
+    `"needs": ["pack"], "retired": true`,
+    `"needs": ["pack"], "files_from": []`,
+    `"needs": ["warm"]`,
+    `"needs": ["warm"], "files_from": ["warm"]`,
+  )
+
+  expect refusal_after_retired_producer(fields) == "accepted"
+}

@@ -31,11 +31,15 @@ pub type Pipeline {
   claim needs_come_first(@jobs)
   claim names_differ(@jobs)
   claim files_come_from_upstream(@jobs)
+  claim retiring_loses_no_file(@jobs, @retired)
   claim @upstream.size == @jobs.size and lists_dependencies(@upstream, @jobs)
   claim @ranks.size == @jobs.size and every id, rank in @ranks { is_rank(rank, id, @jobs) }
 
 // The job doesn't wait for this producer, so even the old service couldn't promise it the files.
 pub data UnrelatedProducer { job: Text, producer: Text }
+
+// The job remains, but would lose the files that it gets from this producer.
+pub data RetiredProducer { job: Text, producer: Text }
 
 pub spec fn needs_come_first(jobs: [Job]) -> Bool {
   every id, job in jobs {
@@ -52,6 +56,14 @@ pub spec fn names_differ(jobs: [Job]) -> Bool {
 pub spec fn files_come_from_upstream(jobs: [Job]) -> Bool {
   every id, job in jobs {
     every producer in job.files_from { producer < id and depends_on(jobs, id, producer) }
+  }
+}
+
+pub spec fn retiring_loses_no_file(jobs: [Job], retired: [Text]) -> Bool {
+  every job in jobs {
+    retired.has(job.name) or every id in job.files_from {
+      id < jobs.size and (jobs[id].produces.is_empty() or not retired.has(jobs[id].name))
+    }
   }
 }
 
@@ -77,6 +89,14 @@ pub fn Pipeline.new(
     if job.files_from.first_where(other => other >= id or not upstream[id].has(other))
         is some(other) {
       fail UnrelatedProducer { job: job.name, producer: jobs[other].name }
+    }
+  }
+
+  is_withdrawn = jobs.map(job => not job.produces.is_empty() and retired.has(job.name))
+  for job in jobs {
+    if retired.has(job.name) { continue }
+    if job.files_from.first_where(other => is_withdrawn[other]) is some(other) {
+      fail RetiredProducer { job: job.name, producer: jobs[other].name }
     }
   }
 
