@@ -5,8 +5,8 @@ import ./rules { runs_after }
 
 // The jobs that can no longer run unless this one succeeds.
 pub fn newly_blocked(migration: Migration, blocker: Size) -> List<Size> {
-  require blocker < migration.before.jobs.size
-  spec jobs = migration.before.jobs
+  require blocker < migration.remaining.jobs.size
+  spec jobs = migration.remaining.jobs
   claim every id in result { id < jobs.size }
   claim every id, job in jobs {
     result.has(id)
@@ -17,7 +17,7 @@ pub fn newly_blocked(migration: Migration, blocker: Size) -> List<Size> {
   stage_of = migration.stage_of
   var blocked = List<Size>()
   for id, stage in stage_of {
-    if stage > stage_of[blocker] and not migration.before.waits_for(id, blocker) {
+    if stage > stage_of[blocker] and not migration.remaining.waits_for(id, blocker) {
       blocked.push(id)
     }
   }
@@ -27,8 +27,8 @@ pub fn newly_blocked(migration: Migration, blocker: Size) -> List<Size> {
 
 // The jobs that this one now has to wait for, though it doesn't need them, in the schedule's order.
 pub fn still_behind(migration: Migration, id: Size) -> List<Size> {
-  require id < migration.before.jobs.size
-  spec jobs = migration.before.jobs
+  require id < migration.remaining.jobs.size
+  spec jobs = migration.remaining.jobs
   claim every other in result { other < jobs.size }
   claim every other, job in jobs {
     result.has(other)
@@ -37,6 +37,6 @@ pub fn still_behind(migration: Migration, id: Size) -> List<Size> {
 
   stage_of = migration.stage_of
   migration.in_stage_order().filter(other => {
-    stage_of[other] < stage_of[id] and not migration.before.waits_for(id, other)
+    stage_of[other] < stage_of[id] and not migration.remaining.waits_for(id, other)
   })
 }

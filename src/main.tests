@@ -146,3 +146,23 @@ test "damaged input is refused or converted, and never crashes" (position: u16, 
 
   expect report.render(migrations).starts_with("Pipeline ")
 }
+
+test "a pipeline whose jobs are all retired is written with no stages" with scenarios {
+  source = `{"pipelines": [{"name": "upkeep", "jobs": [`
+    + `{"name": "prune-cache", "minutes": 4, "produces": ["pruned.txt"], "retired": true},`
+    + `{"name": "post-status", "minutes": 1, "needs": ["prune-cache"], "retired": true}]}]}`
+  report = """
+    Pipeline upkeep
+      Before: 5 minutes
+      After:  0 minutes in 0 stages
+      Saved:  5 minutes
+      Retired: prune-cache, post-status
+
+    """
+
+  with_tool(() => {
+    write_file("in.json", source)
+    expect run_command("in.json out") == CommandResult { stdout: report }
+    expect read_file("out") == json.pretty(`{"pipelines":[{"name":"upkeep","stages":[]}]}`) + "\n"
+  })
+}

@@ -4,44 +4,49 @@ part proofs/migration
 import ./pipeline { Job, Pipeline, has_no_priorities, names_differ }
 import ./placement { place_earliest, stage_count }
 import ./plan { Plan, is_better }
+import ./retirement { Remainder }
 import ./rules
 import ./staged { Stage, StagedPipeline }
 import ./timing { Timeline }
 
+// Only `before` has the retired jobs. Ids are those of `remaining`, unless they're called old.
 pub type Migration {
   pub readonly before: Pipeline,
+  pub readonly remaining: Pipeline,
+  pub readonly old_ids: List<Size>,
   pub readonly stage_of: List<Size>,
   pub readonly after: StagedPipeline,
   pub readonly without_priorities: Timeline,
 }
   claim @after.name == @before.name
-  claim rules.all_hold(@before.jobs, @after.stages)
-  claim rules.priority_jobs_are_clear(@before.jobs, @after.stages)
-  claim rules.stages_match(@before.jobs, @stage_of, @after.stages)
+  claim rules.all_hold(@remaining.jobs, @after.stages)
+  claim rules.priority_jobs_are_clear(@remaining.jobs, @after.stages)
+  claim rules.stages_match(@remaining.jobs, @stage_of, @after.stages)
   claim @after.stages.size == stage_count(@stage_of)
 
 pub fn Migration.new(take pipeline: Pipeline) -> Migration {
   claim result.before.name == old pipeline.name and result.before.jobs == old pipeline.jobs
 
   // Jobs only leave their earliest safe stages for a better plan.
-  claim result.stage_of == place_earliest(result.before)
+  claim result.stage_of == place_earliest(result.remaining)
     or is_better(
-      result.before.jobs,
+      result.remaining.jobs,
       result.timeline(),
-      timing.in_stages(result.before.jobs, place_earliest(result.before)),
+      timing.in_stages(result.remaining.jobs, place_earliest(result.remaining)),
     )
 
   // Shifting jobs never makes a pipeline slower, unless it's for a priority job's sake.
-  claim if has_no_priorities(result.before.jobs) {
+  claim if has_no_priorities(result.remaining.jobs) {
     result.timeline().total
-      <= timing.in_stages(result.before.jobs, place_earliest(result.before)).total
+      <= timing.in_stages(result.remaining.jobs, place_earliest(result.remaining)).total
   }
 
-  plan = Plan(pipeline)
+  Remainder { pipeline: remaining, old_ids } = Remainder(pipeline)
+  plan = Plan(remaining)
   stage_of = plan.stage_of
-  without_priorities = timing.in_stages(pipeline.jobs, plan.without_priorities)
-  after = staged.build(pipeline, stage_of)
-  Migration { before: pipeline, stage_of, after, without_priorities }
+  without_priorities = timing.in_stages(remaining.jobs, plan.without_priorities)
+  after = staged.build(remaining, stage_of)
+  Migration { before: pipeline, remaining, old_ids, stage_of, after, without_priorities }
 }
 
 // When each job starts in the stages that are written, and when the last of those ends.
@@ -50,9 +55,9 @@ pub fn Migration.timeline(self) -> Timeline {
   claim result.starts.size == @stage_of.size
     and every id, at in @stage_of { result.starts[id] == rules.minutes_of(@after.stages[..at]) }
 
-  spec lengths = timing.stage_minutes(@before.jobs, @stage_of)
-  proof lengths_are_as_written(@before.jobs, @stage_of, @after.stages, lengths)
-  timing.in_stages(@before.jobs, @stage_of)
+  spec lengths = timing.stage_minutes(@remaining.jobs, @stage_of)
+  proof lengths_are_as_written(@remaining.jobs, @stage_of, @after.stages, lengths)
+  timing.in_stages(@remaining.jobs, @stage_of)
 }
 
 // The jobs' ids, in the order of the report's schedule.

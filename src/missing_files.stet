@@ -10,23 +10,29 @@ import ./transfers { File, is_produced_by_any }
 // A job that receives no files, and the producers that it could list in `files_from`.
 pub data Hint { job: Size, producers: List<Size> }
 
-spec fn is_right(hint: Hint, jobs: [Job], stages: [Stage]) -> Bool {
-  is_left_without_files(hint.job, jobs, stages) and every other: Size {
-    hint.producers.has(other) == is_upstream_producer(other, hint.job, jobs)
+spec fn is_right(hint: Hint, migration: Migration) -> Bool {
+  is_left_without_files(hint.job, migration) and every other: Size {
+    hint.producers.has(other) == is_upstream_producer(other, hint.job, migration.remaining.jobs)
   }
 }
 
-spec fn is_left_without_files(id: Int, jobs: [Job], stages: [Stage]) -> Bool {
-  is_empty_handed(id, jobs, stages)
+spec fn is_left_without_files(id: Int, migration: Migration) -> Bool {
+  jobs = migration.remaining.jobs
+  is_empty_handed(id, migration)
     and any other in 0..jobs.size { is_upstream_producer(other, id, jobs) }
 }
 
-spec fn is_empty_handed(id: Int, jobs: [Job], stages: [Stage]) -> Bool {
+spec fn is_empty_handed(id: Int, migration: Migration) -> Bool {
+  jobs = migration.remaining.jobs
   0 <= id < jobs.size
     and not jobs[id].is_approval
     and jobs[id].omits_files_from
-    and (any need in jobs[id].needs { need < jobs.size and jobs[need].is_approval })
-    and receives_nothing(jobs[id], stages)
+    and needs_an_approval(migration.old_ids[id], migration.before.jobs)
+    and receives_nothing(jobs[id], migration.after.stages)
+}
+
+spec fn needs_an_approval(id: Size, jobs: [Job]) -> Bool {
+  id < jobs.size and any need in jobs[id].needs { need < jobs.size and jobs[need].is_approval }
 }
 
 // This goes by the stages that are written, and not by what the graph says a job should receive.
@@ -44,10 +50,10 @@ spec fn is_upstream_producer(other: Int, id: Int, jobs: [Job]) -> Bool {
 
 // The hints, and the producers in each, are in the schedule's order.
 pub fn hints(migration: Migration) -> List<Hint> {
-  spec jobs = migration.before.jobs
-  claim every hint in result { is_right(hint, jobs, migration.after.stages) }
+  spec jobs = migration.remaining.jobs
+  claim every hint in result { is_right(hint, migration) }
   claim every id in 0..jobs.size {
-    if is_left_without_files(id, jobs, migration.after.stages) {
+    if is_left_without_files(id, migration) {
       any hint in result { hint.job == id }
     }
   }
@@ -56,13 +62,13 @@ pub fn hints(migration: Migration) -> List<Hint> {
   var found = List<Hint>()
   for at, id in in_order {
     invariant every done in 0..at {
-      if is_left_without_files(in_order[done], jobs, migration.after.stages) {
+      if is_left_without_files(in_order[done], migration) {
         any hint in found { hint.job == in_order[done] }
       }
     }
 
     if not gets_nothing_after_approval(migration, id) { continue }
-    producers = upstream_producers(migration.before, id, in_order)
+    producers = upstream_producers(migration.remaining, id, in_order)
     prove if producers.size > 0 { is_upstream_producer(producers[0], id, jobs) }
     if not producers.is_empty() { found.push(Hint { job: id, producers }) }
   }
@@ -71,16 +77,19 @@ pub fn hints(migration: Migration) -> List<Hint> {
 }
 
 fn gets_nothing_after_approval(migration: Migration, id: Size) -> Bool {
-  require id < migration.before.jobs.size
-  claim result == is_empty_handed(id, migration.before.jobs, migration.after.stages)
+  require id < migration.remaining.jobs.size
+  claim result == is_empty_handed(id, migration)
 
-  jobs = migration.before.jobs
+  jobs = migration.remaining.jobs
   job = jobs[id]
   if job.is_approval { return false }
 
   proof receives_what_is_produced(migration, id)
+
+  // Only the old graph tells a job's own needs from those that it had by way of retired jobs.
+  old_jobs = migration.before.jobs
   job.omits_files_from
-    and job.needs.any(need => jobs[need].is_approval)
+    and old_jobs[migration.old_ids[id]].needs.any(need => old_jobs[need].is_approval)
     and job.files_from.all(source => jobs[source].produces.is_empty())
 }
 

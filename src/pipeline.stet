@@ -26,7 +26,7 @@ pub type Pipeline {
   pub readonly jobs: List<Job>,
   pub readonly retired: List<Text>,  // These jobs only serve the old service. In the input's order.
   pub readonly ranks: List<Rank>,
-  upstream: List<BitSet>,
+  pub readonly upstream: List<BitSet>,
 }
   claim needs_come_first(@jobs)
   claim names_differ(@jobs)

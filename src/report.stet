@@ -16,14 +16,14 @@ pub fn render(migrations: [Migration]) -> Text {
   sections.filter(text => not text.is_empty()).join("\n")
 }
 
-// `earliest` has each job's stage before any was shifted.
+// `before` goes by the old ids, and `earliest` has each job's stage before any was shifted.
 data Times { before: Timeline, after: Timeline, earliest: List<Size> }
 
 fn sections_for(migration: Migration) -> List<Text> {
   times = Times {
     before: timing.in_graph(migration.before),
     after: migration.timeline(),
-    earliest: place_earliest(migration.before),
+    earliest: place_earliest(migration.remaining),
   }
 
   [
@@ -45,7 +45,7 @@ fn sections_for(migration: Migration) -> List<Text> {
 
 fn summary(migration: Migration, times: Times) -> Text {
   added = times.after.total - times.before.total
-  saved = timing.in_stages(migration.before.jobs, times.earliest).total - times.after.total
+  saved = timing.in_stages(migration.remaining.jobs, times.earliest).total - times.after.total
   stages = migration.after.stages.size.with_noun("stage", "stages")
   var lines: List<Text> = [
     "Before: {minutes(times.before.total)}",
@@ -62,11 +62,14 @@ fn summary(migration: Migration, times: Times) -> Text {
     lines.push("Without priorities, it would take {minutes(longer_by)} less.")
   }
 
+  retired = migration.before.retired
+  if not retired.is_empty() { lines.push("Retired: {retired.join(", ")}") }
+
   section("Pipeline {migration.before.name}", lines)
 }
 
 fn priority_jobs(migration: Migration, times: Times) -> Text {
-  jobs = migration.before.jobs
+  jobs = migration.remaining.jobs
   numbered =
     migration.in_stage_order().filter_map(id => jobs[id].priority.map(number => (number, id)))
   var lines = List<Text>()
@@ -84,14 +87,14 @@ fn priority_jobs(migration: Migration, times: Times) -> Text {
 }
 
 fn schedule(migration: Migration, times: Times) -> Text {
-  jobs = migration.before.jobs
+  jobs = migration.remaining.jobs
   if jobs.is_empty() { return "" }
 
   var rows: List<List<Text>> = [["Stage", "Job", "Minutes", "Old start", "New start", "Added wait"]]
   for id in migration.in_stage_order() {
     job = jobs[id]
     stage = migration.stage_of[id]
-    (old_start, new_start) = (times.before.starts[id], times.after.starts[id])
+    (old_start, new_start) = (times.before.starts[migration.old_ids[id]], times.after.starts[id])
     var row: List<Text> = [
       "{stage + 1}",
       if job.is_approval { "{job.name} (approval)" } else { job.name },
@@ -124,7 +127,7 @@ fn carried_files(migration: Migration) -> Text {
 }
 
 fn jobs_without_files(migration: Migration) -> Text {
-  jobs = migration.before.jobs
+  jobs = migration.remaining.jobs
   lines = missing_files.hints(migration).map(hint => {
     names = hint.producers.map(id => jobs[id].name)
     "{jobs[hint.job].name} could list in files_from: {names.join(", ")}"
@@ -134,7 +137,7 @@ fn jobs_without_files(migration: Migration) -> Text {
 }
 
 fn blockers(migration: Migration, is_listed: fn(Job) -> Bool) -> List<Text> {
-  jobs = migration.before.jobs
+  jobs = migration.remaining.jobs
   var lines = List<Text>()
   for id in migration.in_stage_order() {
     if not is_listed(jobs[id]) { continue }
@@ -150,7 +153,7 @@ fn blockers(migration: Migration, is_listed: fn(Job) -> Bool) -> List<Text> {
 fn shared_environments(migrations: [Migration]) -> Text {
   var users = Map<Text, Set<Text>>()
   for migration in migrations {
-    for environment in migration.before.jobs.flat_map(job => job.environments) {
+    for environment in migration.remaining.jobs.flat_map(job => job.environments) {
       users.get_or_insert(environment, Set()).add(migration.before.name)
     }
   }

@@ -2,7 +2,7 @@
 part of missing_files
 
 proof fn receives_what_is_produced(migration: Migration, id: Int) {
-  spec jobs = migration.before.jobs
+  spec jobs = migration.remaining.jobs
   spec stages = migration.after.stages
 
   require 0 <= id < jobs.size and not jobs[id].is_approval
