@@ -57,6 +57,25 @@ def with_priorities(case, share, numbers):
     return case
 
 
+def with_retired(case, share):
+    """Retires about that share of the jobs, and stops the others from taking their files."""
+    old, _ = case
+    rng = random.Random("retire " + old["name"])
+    for job in old["jobs"]:
+        job["retired"] = "priority" not in job and rng.random() < share
+    withdrawn = {job["name"] for job in old["jobs"] if job["retired"] and job["produces"]}
+    usable = set(names(old["jobs"])) - withdrawn
+    for job in remaining(old["jobs"]):
+        producers = job.get("files_from", job["needs"])
+        if withdrawn.intersection(producers):
+            job["files_from"] = [name for name in producers if name in usable]
+    return case
+
+
+def remaining(entries):
+    return [entry for entry in entries if not entry.get("retired")]
+
+
 def without_priorities(old):
     jobs = [{key: job[key] for key in job if key != "priority"} for job in old["jobs"]]
     return {**old, "jobs": jobs}
@@ -84,16 +103,18 @@ def steps(stage):
 
 def check_stages(old, upstream, stages):
     for kind in ("jobs", "approvals"):
-        assert names(step for stage in stages for step in stage[kind]) == names(old[kind])
+        written = [step for stage in stages for step in stage[kind]]
+        assert names(written) == names(remaining(old[kind]))
     before = {entry["name"]: entry for entry in steps(old)}
     priorities, may_precede, so_far = priorities_of(before), {}, set()
     for name in sorted(priorities, key=priorities.get):
         so_far = may_precede[priorities[name]] = so_far | upstream[name] | {name}
+    retired = {job["name"] for job in old["jobs"] if job.get("retired")}
     finished, available = set(), set()
     for stage in stages:
         assert steps(stage)
         for step in steps(stage):
-            assert upstream[step["name"]] <= finished
+            assert upstream[step["name"]] - retired <= finished
             assert step["minutes"] == before[step["name"]]["minutes"]
         handed_on, environments = set(files(stage["carry"])), []
         assert handed_on <= available
@@ -139,7 +160,8 @@ def earliest_stages(entries, upstream):
     for name in sorted(entries, key=ranks.get):
         entry, rank = entries[name], ranks[name]
         ahead = [stage_of[job] for job, number in priorities.items() if number < rank]
-        stage = max([stage_of[need] + 1 for need in entry["needs"]] + ahead, default=1)
+        after_needs = [stage_of[other] + 1 for other in upstream[name] if other in entries]
+        stage = max(after_needs + ahead, default=1)
         while any((stage, environment) in taken for environment in entry.get("exclusive", [])):
             stage += 1
         stage_of[name] = stage
@@ -194,14 +216,15 @@ def counted(number, noun):
 
 def expected_report(old, upstream, stages, plain_stages):
     """Returns each section's title and lines, as the input and the written stages imply them."""
-    entries, approvals = in_turn_order(old), set(names(old["approvals"]))
+    old_entries, approvals = in_turn_order(old), set(names(old["approvals"]))
+    entries = {entry["name"]: entry for entry in remaining(old_entries.values())}
     stage_of, plain_stage_of = stage_numbers(stages), stage_numbers(plain_stages)
     in_order = sorted(entries, key=stage_of.get)
-    earliest, starts = earliest_stages(entries, upstream), old_starts(entries)
+    earliest, starts = earliest_stages(entries, upstream), old_starts(old_entries)
     lengths = stage_lengths(entries, stage_of)
     plain_lengths = stage_lengths(entries, plain_stage_of)
 
-    before = max((starts[name] + entries[name]["minutes"] for name in entries), default=0)
+    before = max((starts[name] + old_entries[name]["minutes"] for name in old_entries), default=0)
     after, unshifted = sum(lengths), sum(stage_lengths(entries, earliest))
     assert stage_of == earliest or merits(entries, stage_of) < merits(entries, earliest)
     assert merits(entries, stage_of)[0] <= merits(entries, plain_stage_of)[0]
@@ -216,6 +239,8 @@ def expected_report(old, upstream, stages, plain_stages):
     if sum(plain_lengths) < after:
         longer_by = counted(after - sum(plain_lengths), "minute")
         summary.append(f"Without priorities, it would take {longer_by} less.")
+    if retired := [job["name"] for job in old["jobs"] if job.get("retired")]:
+        summary.append(f"Retired: {', '.join(retired)}")
 
     priorities, priority_jobs = priorities_of(entries), []
     for name in sorted((name for name in in_order if name in priorities), key=priorities.get):
@@ -275,7 +300,7 @@ def expected_report(old, upstream, stages, plain_stages):
 def expected_locks(pipelines):
     users = {}
     for old in pipelines:
-        entries = in_turn_order(old).values()
+        entries = remaining(in_turn_order(old).values())
         for environment in distinct(used for job in entries for used in job.get("exclusive", [])):
             users.setdefault(environment, []).append(old["name"])
     lines = [f"{used} is used by {', '.join(by)}" for used, by in users.items() if len(by) > 1]
@@ -323,3 +348,15 @@ convert_and_check([
     for seed in range(300)
 ])
 convert_and_check([with_priorities(random_pipeline(1, size=3000, reach=3000), 0.3, numbers=99)])
+convert_and_check([
+    with_retired(
+        with_priorities(
+            random_pipeline(seed, size=seed % 37, reach=seed % 23),
+            share=[0, 0, 0.2][seed % 3],
+            numbers=3,
+        ),
+        share=[0, 0.1, 0.4, 0.7, 1][seed % 5],
+    )
+    for seed in range(300)
+])
+convert_and_check([with_retired(random_pipeline(2, size=500, reach=50), share=0.5)])
