@@ -130,6 +130,16 @@ pub fn Pipeline.waits_for(self, id: Size, other: Size) -> Bool {
   @upstream[id].has(other)
 }
 
+// Whether all of a job's needs are placed. `placed` has to have all that its own jobs depend on.
+pub fn Pipeline.is_ready(self, id: Size, placed: BitSet) -> Bool {
+  needs = @jobs[id].needs
+
+  // One retired job can pass on thousands of needs, and sets compare 64 jobs at a time.
+  if needs.size > 64 { return placed.has_all(@upstream[id]) }
+
+  needs.all(need => placed.has(need))
+}
+
 spec fn lists_dependencies(upstream: [BitSet], jobs: [Job]) -> Bool {
   every id, set in upstream {
     every other: Int { set.has(other) == depends_on(jobs, id, other) }

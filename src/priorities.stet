@@ -57,8 +57,10 @@ pub fn least_waits(pipeline: Pipeline, placed: BitSet, rank: Rank, minutes_left:
   for id, job in jobs {
     if pipeline.ranks[id] != rank or placed.has(id) { continue }
     var wait = 0
-    for need in job.needs {
-      if not placed.has(need) { wait = max(wait, waits[need] + jobs[need].minutes) }
+    if not pipeline.is_ready(id, placed) {
+      for need in job.needs {
+        if not placed.has(need) { wait = max(wait, waits[need] + jobs[need].minutes) }
+      }
     }
 
     waits[id] = wait

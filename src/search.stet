@@ -99,7 +99,7 @@ fn Search.run(self) -> List<Size> {
 }
 
 fn Search.ready_after(self, placed: BitSet) -> List<Size> {
-  @by_urgency.filter(id => not placed.has(id) and @jobs[id].needs.all(need => placed.has(need)))
+  @by_urgency.filter(id => not placed.has(id) and @pipeline.is_ready(id, placed))
 }
 
 // Jobs that can run side by side. The longest of them takes `length` minutes.
