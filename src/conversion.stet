@@ -9,6 +9,7 @@ import ./document {
 import ./input
 import ./migration { Migration }
 import ./pipeline { Job, depends_on }
+import ./retirement { depending_is_transitive }
 import ./rules
 import ./spelling
 import ./staged { Stage }
@@ -21,10 +22,16 @@ pub spec fn converts(source: [u8], migrations: [Migration]) -> Bool {
       and migrations.size == written.pipelines.size
       and every at, entry in written.pipelines {
         describes(entry, migrations[at].before)
+          and only_the_retired_are_left_out(entry, migrations[at].after.stages)
           and nothing_starts_early(entry, migrations[at].after.stages)
           and no_environment_is_contested(migrations[at].after.stages)
       }
   }
+}
+
+pub spec fn only_the_retired_are_left_out(entry: PipelineEntry, stages: [Stage]) -> Bool {
+  (every job in entry.jobs { ran_before(job.name, stages.size, stages) != job.retired })
+    and every approval in entry.approvals { ran_before(approval.name, stages.size, stages) }
 }
 
 // This is the harm that matters most, such as a deployment before its approval. So it's stated
@@ -32,18 +39,33 @@ pub spec fn converts(source: [u8], migrations: [Migration]) -> Bool {
 pub spec fn nothing_starts_early(entry: PipelineEntry, stages: [Stage]) -> Bool {
   every at, stage in stages {
     (every job in entry.jobs {
-      if has_step(stage, job.name) { all_ran_before(job.needs, at, stages) }
+      if has_step(stage, job.name) { all_ran_before(job.needs, at, entry, stages) }
     })
       and every approval in entry.approvals {
-        if has_step(stage, approval.name) { all_ran_before(approval.needs, at, stages) }
+        if has_step(stage, approval.name) { all_ran_before(approval.needs, at, entry, stages) }
       }
   }
 }
 
-pub spec fn all_ran_before(needs: [Name], at: Int, stages: [Stage]) -> Bool {
+pub spec fn all_ran_before(needs: [Name], at: Int, entry: PipelineEntry, stages: [Stage]) -> Bool {
   every need in needs {
-    any earlier in 0..min(at, stages.size) { has_step(stages[earlier], need) }
+    every depth: Size { is_met(need, depth, at, entry, stages) }
   }
+}
+
+// The need has run, or else it's a retired job whose own needs are met, looking `depth` jobs back.
+pub spec fn is_met(need: Str, depth: Int, at: Int, entry: PipelineEntry, stages: [Stage]) -> Bool {
+  decreases depth
+
+  ran_before(need, at, stages) or any job in entry.jobs {
+    job.retired
+      and job.name == need
+      and (depth <= 0 or every next in job.needs { is_met(next, depth - 1, at, entry, stages) })
+  }
+}
+
+pub spec fn ran_before(name: Str, at: Int, stages: [Stage]) -> Bool {
+  any earlier in 0..min(at, stages.size) { has_step(stages[earlier], name) }
 }
 
 pub spec fn has_step(stage: Stage, name: Str) -> Bool {
@@ -77,6 +99,7 @@ pub fn convert(source: [u8]) -> List<Migration> {
     invariant migrations.size == at and every done, migration in migrations {
       migration.before.name == pipelines[done].name
         and migration.before.jobs == pipelines[done].jobs
+        and migration.before.retired == pipelines[done].retired
     }
 
     migrations.push(Migration(pipeline))
@@ -84,9 +107,13 @@ pub fn convert(source: [u8]) -> List<Migration> {
 
   prove every migration in migrations {
     every entry: PipelineEntry {
-      if describes(entry, migration.before) { nothing_starts_early(entry, migration.after.stages) }
+      if describes(entry, migration.before) {
+        only_the_retired_are_left_out(entry, migration.after.stages)
+          and nothing_starts_early(entry, migration.after.stages)
+      }
     }
   } by {
+    the_rest_are_written(entry, migration)
     written_needs_come_first(entry, migration)
   }
 

@@ -29,7 +29,17 @@ pub fn JobEntry.listed_producers(self) -> List<Name>? { try @files_from }
 
 // The graph has each of the entry's jobs and approvals, as it was written, and nothing else.
 pub spec fn describes(entry: PipelineEntry, pipeline: Pipeline) -> Bool {
-  pipeline.name == entry.name and has_the_entries(pipeline.jobs, entry)
+  pipeline.name == entry.name
+    and has_the_entries(pipeline.jobs, entry)
+    and names_the_retired(pipeline.retired, entry)
+}
+
+pub spec fn names_the_retired(names: [Text], entry: PipelineEntry) -> Bool {
+  (every name in names {
+    any job in entry.jobs { job.name == name }
+  })
+    and (every job in entry.jobs { names.has(job.name) == job.retired })
+    and every approval in entry.approvals { not names.has(approval.name) }
 }
 
 pub spec fn has_the_entries(jobs: [Job], entry: PipelineEntry) -> Bool {

@@ -5,7 +5,7 @@ import graph
 import json
 import ./document {
   ApprovalEntry, Document, JobEntry, Name, PipelineEntry, are_ids_of, are_same_names, describes,
-  has_the_entries, is_that_approval, is_that_job,
+  has_the_entries, is_that_approval, is_that_job, names_the_retired,
 }
 import ./pipeline { Job, Pipeline, RetiredProducer, UnrelatedProducer }
 import ./spelling
@@ -85,6 +85,7 @@ fn resolve(written: PipelineEntry) -> Pipeline {
   entries = in_dependency_order(unordered)
   jobs = to_jobs(entries, approval_names)
   proof graph_has_the_entries(written, unordered, entries, approval_names, jobs)
+  proof only_the_retired_are_named(written, unordered, retired)
 
   Pipeline(written.name, jobs, retired) catch e {
     message = match e {
@@ -122,8 +123,18 @@ fn to_jobs(entries: [JobEntry], approval_names: Set<Name>) -> List<Job> {
 }
 
 fn retired_names(jobs: [JobEntry]) -> List<Text> {
+  claim if succeeds {
+    every name: Text {
+      result.has(name) == any job in jobs { job.retired and job.name == name }
+    }
+  }
+
   var names = List<Text>()
-  for job in jobs {
+  for at, job in jobs {
+    invariant every name: Text {
+      names.has(name) == any seen in 0..at { jobs[seen].retired and jobs[seen].name == name }
+    }
+
     if not job.retired { continue }
     if job.priority is not none {
       fail Invalid { message: "\"{job.name}\" is retired, so it can't have a priority" }

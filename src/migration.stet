@@ -4,7 +4,7 @@ part proofs/migration
 import ./pipeline { Job, Pipeline, has_no_priorities, names_differ }
 import ./placement { place_earliest, stage_count }
 import ./plan { Plan, is_better }
-import ./retirement { Remainder }
+import ./retirement { Remainder, is_remainder }
 import ./rules
 import ./staged { Stage, StagedPipeline }
 import ./timing { Timeline }
@@ -19,6 +19,7 @@ pub type Migration {
   pub readonly without_priorities: Timeline,
 }
   claim @after.name == @before.name
+  claim is_remainder(@remaining.jobs, @old_ids, @before)
   claim rules.all_hold(@remaining.jobs, @after.stages)
   claim rules.priority_jobs_are_clear(@remaining.jobs, @after.stages)
   claim rules.stages_match(@remaining.jobs, @stage_of, @after.stages)
@@ -26,6 +27,7 @@ pub type Migration {
 
 pub fn Migration.new(take pipeline: Pipeline) -> Migration {
   claim result.before.name == old pipeline.name and result.before.jobs == old pipeline.jobs
+  claim result.before.retired == old pipeline.retired
 
   // Jobs only leave their earliest safe stages for a better plan.
   claim result.stage_of == place_earliest(result.remaining)

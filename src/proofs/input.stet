@@ -77,3 +77,18 @@ proof fn graph_has_the_entries(
     }
   }
 }
+
+proof fn only_the_retired_are_named(written: PipelineEntry, unordered: [JobEntry], names: [Text]) {
+  require unordered.size == written.jobs.size + written.approvals.size
+  require every at, job in written.jobs { unordered[at] == job }
+  require every at, approval in written.approvals {
+    stands_for(unordered[written.jobs.size + at], approval)
+  }
+
+  require has_distinct_names(unordered)
+  require every name: Text {
+    names.has(name) == any job in written.jobs { job.retired and job.name == name }
+  }
+
+  claim names_the_retired(names, written)
+}
