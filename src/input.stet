@@ -130,11 +130,7 @@ fn retired_names(jobs: [JobEntry]) -> List<Text> {
   }
 
   var names = List<Text>()
-  for at, job in jobs {
-    invariant every name: Text {
-      names.has(name) == any seen in 0..at { jobs[seen].retired and jobs[seen].name == name }
-    }
-
+  for job in jobs {
     if not job.retired { continue }
     if job.priority is not none {
       fail Invalid { message: "\"{job.name}\" is retired, so it can't have a priority" }

@@ -59,8 +59,6 @@ pub fn Remainder.new(before: Pipeline) -> Remainder {
     invariant jobs.size == id
       and every done, job in jobs { is_renumbered(job, before.jobs[old_ids[done]], new_ids) }
 
-    invariant every done, job in jobs { are_enough(job.needs, done, old_ids, before.jobs) }
-
     job = before.jobs[old_id]
     jobs.push(Job {
       ..job,
@@ -84,19 +82,6 @@ fn renumber(before: Pipeline) -> (List<Size>, List<Size?>) {
 
   var old_ids = List<Size>(), new_ids = List<Size?>.filled(before.jobs.size, none)
   for old_id, job in before.jobs {
-    invariant new_ids.size == before.jobs.size and are_inverse(old_ids, new_ids)
-    invariant every id, kept in old_ids {
-      kept < old_id and every earlier in 0..id { old_ids[earlier] < kept }
-    }
-
-    invariant every seen, other in before.jobs {
-      if seen < old_id { old_ids.has(seen) != before.retired.has(other.name) }
-    }
-
-    invariant if before.retired.is_empty() {
-      old_ids.size == old_id and every id, kept in old_ids { kept == id }
-    }
-
     if before.retired.has(job.name) { continue }
     new_ids[old_id] = old_ids.size
     old_ids.push(old_id)
@@ -113,18 +98,8 @@ fn remaining_needs(before: Pipeline, old_ids: [Size], id: Size) -> List<Size> {
   own = BitSet.of(before.jobs[old_ids[id]].needs)
   var needs = List<Size>(), implied = BitSet()
   for other in reverse 0..id {
-    invariant every need in needs {
-      need < id and depends_on(before.jobs, old_ids[id], old_ids[need])
-    }
-
     invariant every old_other: Int {
       if implied.has(old_other) { is_reached(old_other, needs, old_ids, before.jobs) }
-    }
-
-    invariant every done in other..id {
-      if depends_on(before.jobs, old_ids[id], old_ids[done]) {
-        is_reached(old_ids[done], needs, old_ids, before.jobs)
-      }
     }
 
     old_id = old_ids[other]

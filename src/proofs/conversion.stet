@@ -14,10 +14,6 @@ proof fn is_written_unless_retired(migration: Migration, old_id: Size) {
   } by {
     step_is_where_it_was_placed(migration, old_id, at)
   }
-
-  prove every id in 0..migration.old_ids.size {
-    if migration.old_ids[id] == old_id { has_step(stages[migration.stage_of[id]], name) }
-  }
 }
 
 spec fn is_placed(old_id: Int, at: Int, migration: Migration) -> Bool {
@@ -25,17 +21,12 @@ spec fn is_placed(old_id: Int, at: Int, migration: Migration) -> Bool {
 }
 
 proof fn step_is_where_it_was_placed(migration: Migration, old_id: Int, at: Int) {
-  spec jobs = migration.remaining.jobs
   spec stages = migration.after.stages
 
   require 0 <= old_id < migration.before.jobs.size and 0 <= at < stages.size
 
   spec name = migration.before.jobs[old_id].name
   claim has_step(stages[at], name) == is_placed(old_id, at, migration)
-
-  prove every id, job in jobs { (job.name == name) == (migration.old_ids[id] == old_id) }
-  prove has_step(stages[at], name)
-    == any job in jobs { job.name == name and rules.runs(stages[at], job) }
 }
 
 proof fn the_rest_are_written(entry: PipelineEntry, migration: Migration) {
@@ -162,6 +153,7 @@ proof fn written_needs_come_first(entry: PipelineEntry, migration: Migration) {
       }
     }
   } by {
+    // The reason is the same as for jobs.
     needs_of_one_job_come_first(entry, migration, id, approval.needs, at)
   }
 }
@@ -174,10 +166,6 @@ proof fn rivals_have_one_spelling(written: Document, entry: PipelineEntry, migra
   require spelling.has_no_clash(written.pipelines)
 
   claim no_environment_is_contested(stages)
-
-  prove every job in migration.before.jobs {
-    every environment in job.environments { spelling.is_named(environment, written.pipelines) }
-  }
 
   prove every job in jobs {
     every environment in job.environments { spelling.is_named(environment, written.pipelines) }

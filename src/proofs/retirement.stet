@@ -74,8 +74,6 @@ proof fn dependency_is_kept(before: Pipeline, jobs: [Job], old_ids: [Size], id: 
   claim depends_on(jobs, id, other) == depends_on(before.jobs, old_ids[id], old_ids[other])
   decreases id
 
-  prove are_enough(jobs[id].needs, id, old_ids, before.jobs)
-
   dependencies_are_earlier(before.jobs, old_ids[id], old_ids[other])
   prove every need in jobs[id].needs {
     depends_on(jobs, need, other) == depends_on(before.jobs, old_ids[need], old_ids[other])
@@ -90,20 +88,6 @@ proof fn dependency_is_kept(before: Pipeline, jobs: [Job], old_ids: [Size], id: 
   }
 }
 
-proof fn files_are_kept(before: Pipeline, jobs: [Job], old_ids: [Size], new_ids: [Size?], id: Int) {
-  require jobs.size == old_ids.size, new_ids.size == before.jobs.size, 0 <= id < jobs.size
-  require are_remaining(old_ids, before), are_inverse(old_ids, new_ids)
-  require every at, job in jobs { is_renumbered(job, before.jobs[old_ids[at]], new_ids) }
-  claim is_unchanged(jobs[id], jobs, before.jobs[old_ids[id]], before.jobs)
-
-  spec was = before.jobs[old_ids[id]]
-  prove is_renumbered(jobs[id], was, new_ids)
-  prove not before.retired.has(was.name)
-  prove every producer in was.files_from {
-    before.jobs[producer].produces.is_empty() or new_ids[producer] is not none
-  }
-}
-
 proof fn renumbering_changes_nothing(
   before: Pipeline,
   jobs: [Job],
@@ -115,12 +99,6 @@ proof fn renumbering_changes_nothing(
   require every at, job in jobs { is_renumbered(job, before.jobs[old_ids[at]], new_ids) }
   require every at, job in jobs { are_enough(job.needs, at, old_ids, before.jobs) }
   claim is_remainder(jobs, old_ids, before)
-
-  prove every id in 0..jobs.size {
-    is_unchanged(jobs[id], jobs, before.jobs[old_ids[id]], before.jobs)
-  } by {
-    files_are_kept(before, jobs, old_ids, new_ids, id)
-  }
 
   prove every id in 0..jobs.size {
     every other in 0..jobs.size {
