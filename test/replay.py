@@ -110,9 +110,12 @@ def check_stages(old, upstream, stages):
     for name in sorted(priorities, key=priorities.get):
         so_far = may_precede[priorities[name]] = so_far | upstream[name] | {name}
     retired = {job["name"] for job in old["jobs"] if job.get("retired")}
+    turns = {name: turn for turn, name in enumerate(in_turn_order(old))}
     finished, available = set(), set()
     for stage in stages:
         assert steps(stage)
+        for kind in ("jobs", "approvals"):
+            assert stage[kind] == sorted(stage[kind], key=lambda step: turns[step["name"]])
         for step in steps(stage):
             assert upstream[step["name"]] - retired <= finished
             assert step["minutes"] == before[step["name"]]["minutes"]
