@@ -19,6 +19,7 @@ The file is `{"pipelines": [...]}`, as in [the example](example/pipelines.json).
 | `files_from` | The jobs whose files it receives, which it has to depend on, directly or not. Without this, it receives the files of the jobs in `needs`. |
 | `exclusive` | The environments that it can't share. |
 | `priority` | A whole number from 1, the most important, to 99. See [Priorities](#priorities). |
+| `retired` | `true` leaves the job out of the new pipeline. See [Retired jobs](#retired-jobs). |
 
 An approval has just `name`, `minutes` (the typical wait for a person) and `needs`. It guards everything that depends on it.
 
@@ -75,13 +76,28 @@ A priority job can still follow one that's at least as important, and what that 
 
 **What follows a priority job, such as its smoke test, isn't kept clear unless it's given a priority too.**
 
+## Retired jobs
+Give `"retired": true` to a job that only serves the old service. It isn't written to the output, takes no time and no environment there, and no file is carried for it. A pipeline with nothing left is written with no stages. `false` is the same as leaving the field out. Any other value, even `null`, is refused, and so is the field on an approval. The job's other fields are checked as usual, and it can't have a priority.
+
+Other steps may still name it in `needs`. They no longer wait for it, but **they still wait for the remaining steps that it depended on**. So if `deploy` needs the retired `warm-cache`, which needs `sign-off`, then `deploy` still follows `sign-off`.
+
+**No job that remains may lose a file.** If one would receive files from a retired job, by `files_from` or just by `needs`, the input is refused:
+
+    pipeline "shop": "deploy" takes files from "warm-cache", which is retired
+
+If `deploy` can do without those files, give it a `files_from` that leaves `warm-cache` out.
+
+In the report, "Before" and "Old start" are those of the old pipeline, in which the retired jobs ran. All the rest covers only the steps that remain. The summary's last line names the retired jobs, in the input's order:
+
+    Retired: post-status, warm-cache
+
 ## What's proved, and what's tested
 ### Proved
 These hold of every input that's accepted, from the bytes that are read to the JSON that's handed over to be saved:
 
 - The output has each of the input's pipelines, by the same name and in the same order, and no others.
-- Every job and approval is written exactly once, with its own minutes, and no other is.
-- Each is in a later stage than all that the file says it needs, directly or not. So no job escapes an approval.
+- Every approval, and every job that isn't retired, is written exactly once, with its own minutes, and no other is. The rules below are about those steps.
+- Each is in a later stage than all of them that the file says it needs, directly or not, even by way of retired jobs. So no job escapes an approval.
 - Every job keeps its environments and produced files, and receives exactly the same files from the same producers. Each file that a stage receives or carries is handed on by the stage before, and none is carried unless a later job receives it.
 - No two environments' names in the file differ only in the case of A to Z, or in spaces at their ends.
 - Jobs that share an exclusive environment never share a stage, and nor do jobs whose environments differ only in those ways.
@@ -90,14 +106,15 @@ These hold of every input that's accepted, from the bytes that are read to the J
 
 No file but the output is written, and only after the system has said that it isn't the input. A conversion only exits with 0 if that write succeeded.
 
-The report is made from the stages that were saved, and four things behind it are proved:
+The report is made from the stages that were saved, and five things behind it are proved:
 
+- The list of retired jobs has exactly those that weren't written.
 - The new total and each job's new start add up the longest step of each stage that they wait for.
 - The list of what a failure newly blocks has exactly the jobs and approvals in later stages that don't depend on it.
 - The list of what a priority job is still behind has exactly the steps in earlier stages that it doesn't depend on.
 - The list of jobs that follow an approval and receive no files has every job that's described above, and no other. Each has exactly the producers that it depends on.
 
-src/document.stet ties the input to a graph, src/rules.stet ties the graph to the stages, and src/conversion.stet and src/main.stet join them. The proofs are about runs that finish, so they don't rule out a crash or a wrong refusal.
+src/document.stet ties the input to a graph, src/retirement.stet ties that to the steps that remain, src/rules.stet ties those to the stages, and src/conversion.stet and src/main.stet join them. The proofs are about runs that finish, so they don't rule out a crash or a wrong refusal.
 
 ### Checked on every run
 A library puts the jobs in dependency order, and isn't proved to. If its answer lost or repeated a job, or put one before its needs, the program would stop before it wrote anything.
@@ -105,6 +122,7 @@ A library puts the jobs in dependency order, and isn't proved to. If its answer 
 ### Only tested
 - That valid input is accepted, and invalid input is refused with the right message and exit code.
 - That the JSON's fields have the names and defaults above, and that the file is saved whole. test/large_output.py reads back one of 134 MB.
+- That the steps of a stage keep their order when jobs are retired.
 - That no stage is empty, and no file is listed twice.
 - The old times, against a minute-by-minute model, and all of the report's text, including which numbers and lists it prints, and their order. test/replay.py compares each line with a model's, for up to 3,000 jobs in a pipeline.
 - That the times "without priorities" are those of the same file with its priorities removed, and that the jobs with the lowest number never start later, in sum, than they do there.
