@@ -11,8 +11,8 @@ import ./timing { Timeline }
 
 // Only `before` has the retired jobs. Ids are those of `remaining`, unless they're called old.
 pub type Migration {
-  pub readonly before: Pipeline,
-  pub readonly remaining: Pipeline,
+  pub readonly before: Frozen<Pipeline>,
+  pub readonly remaining: Frozen<Pipeline>,  // If no job is retired, the two share one graph.
   pub readonly old_ids: List<Size>,
   pub readonly stage_of: List<Size>,
   pub readonly after: StagedPipeline,
@@ -43,12 +43,13 @@ pub fn Migration.new(take pipeline: Pipeline) -> Migration {
       <= timing.in_stages(result.remaining.jobs, place_earliest(result.remaining)).total
   }
 
-  Remainder { pipeline: remaining, old_ids } = Remainder(pipeline)
+  before = Frozen.of(pipeline)
+  Remainder { pipeline: remaining, old_ids } = Remainder(before)
   plan = Plan(remaining)
   stage_of = plan.stage_of
   without_priorities = timing.in_stages(remaining.jobs, plan.without_priorities)
   after = staged.build(remaining, stage_of)
-  Migration { before: pipeline, remaining, old_ids, stage_of, after, without_priorities }
+  Migration { before, remaining, old_ids, stage_of, after, without_priorities }
 }
 
 // When each job starts in the stages that are written, and when the last of those ends.

@@ -7,7 +7,7 @@ import ./pipeline { Job, Pipeline, depends_on, leads_to }
 import ./transfers { File, is_produced_by_any }
 
 // The steps that remain, in the order that they had, and the id that each had in the old graph.
-pub data Remainder { pipeline: Pipeline, old_ids: List<Size> }
+pub data Remainder { pipeline: Frozen<Pipeline>, old_ids: List<Size> }
 
 // The jobs are just those that aren't retired. Each is as it was, and depends on the same others.
 pub spec fn is_remainder(jobs: [Job], old_ids: [Size], before: Pipeline) -> Bool {
@@ -46,7 +46,7 @@ pub spec fn is_unchanged(job: Job, jobs: [Job], was: Job, old_jobs: [Job]) -> Bo
   }
 }
 
-pub fn Remainder.new(before: Pipeline) -> Remainder {
+pub fn Remainder.new(before: Frozen<Pipeline>) -> Remainder {
   claim result.pipeline.name == before.name
   claim is_remainder(result.pipeline.jobs, result.old_ids, before)
   claim if before.retired.is_empty() { identical(result.pipeline, before) }
@@ -69,7 +69,7 @@ pub fn Remainder.new(before: Pipeline) -> Remainder {
 
   proof renumbering_changes_nothing(before, jobs, old_ids, new_ids)
   pipeline = Pipeline(before.name, jobs) catch _ { panic("a job still depends on its producers") }
-  Remainder { pipeline, old_ids }
+  Remainder { pipeline: Frozen.of(pipeline), old_ids }
 }
 
 // Gives the old id of each step that remains, and the new id of each old one that isn't retired.
