@@ -93,26 +93,27 @@ In the report, "Before" and "Old start" are those of the old pipeline, in which 
 
 ## What's proved, and what's tested
 ### Proved
-These hold of every input that's accepted, from the bytes that are read to the JSON that's handed over to be saved:
+These hold of every input that's accepted, from the bytes that are read to the JSON that's handed over to be saved. Here, a *step* is an approval or a job that isn't retired.
 
 - The output has each of the input's pipelines, by the same name and in the same order, and no others.
-- Every approval, and every job that isn't retired, is written exactly once, with its own minutes, and no other is. The rules below are about those steps.
-- Each is in a later stage than all of them that the file says it needs, directly or not, even by way of retired jobs. So no job escapes an approval.
-- Every job keeps its environments and produced files, and receives exactly the same files from the same producers. Each file that a stage receives or carries is handed on by the stage before, and none is carried unless a later job receives it.
+- Every step is written exactly once, with its own minutes. No other job or approval is written.
+- A step is in a later stage than every step that it depends on, even by way of retired jobs. So no job escapes an approval.
+- Every job that's written keeps its environments and produced files, and receives exactly the same files from the same producers.
+- Each file that a stage receives or carries is handed on by the stage before. None is carried unless a later job receives it.
 - No two environments' names in the file differ only in the case of A to Z, or in spaces at their ends.
-- Jobs that share an exclusive environment never share a stage, and nor do jobs whose environments differ only in those ways.
+- Jobs that share an exclusive environment never share a stage. That only keeps apart the jobs of one pipeline, so an environment that several pipelines use still needs a lock.
 - Every step in an earlier stage than a priority job is a job at least as important, or something that such a job depends on.
-- Steps only leave their earliest safe stages for a plan that's better by the order above. So shifting never makes a pipeline without priorities take longer.
+- Steps are only shifted if that beats putting each, in turn, in the first stage that these rules allow. Plans are compared as under [Priorities](#priorities), so shifting never makes a pipeline without priorities take longer.
 
 No file but the output is written, and only after the system has said that it isn't the input. A conversion only exits with 0 if that write succeeded.
 
-The report is made from the stages that were saved, and five things behind it are proved:
+The report is made from the stages that were saved. These numbers and lists are proved to be worked out correctly, but printing them is only tested:
 
 - The list of retired jobs has exactly those that weren't written.
-- The new total and each job's new start add up the longest step of each stage that they wait for.
-- The list of what a failure newly blocks has exactly the jobs and approvals in later stages that don't depend on it.
+- The new total adds up all the stages, and a step's new start adds up those before its own. A stage lasts as long as its longest step.
+- The list of what a step's failure newly blocks has exactly the steps in later stages that don't depend on it.
 - The list of what a priority job is still behind has exactly the steps in earlier stages that it doesn't depend on.
-- The list of jobs that follow an approval and receive no files has every job that's described above, and no other. Each has exactly the producers that it depends on.
+- The list of jobs that follow an approval and receive no files has exactly those described under [Output](#output), each with exactly the producers that it depends on. It leaves out retired jobs, even as producers.
 
 src/document.stet ties the input to a graph, src/retirement.stet ties that to the steps that remain, src/rules.stet ties those to the stages, and src/conversion.stet and src/main.stet join them. The proofs are about runs that finish, so they don't rule out a crash or a wrong refusal.
 
@@ -121,9 +122,12 @@ A library puts the jobs in dependency order, and isn't proved to. If its answer 
 
 ### Only tested
 - That valid input is accepted, and invalid input is refused with the right message and exit code.
-- That the JSON's fields have the names and defaults above, and that the file is saved whole. test/large_output.py reads back one of 134 MB.
+- That the JSON's fields have the names and defaults above, and that a `files_from` is noticed when it's given. The proved rules rely on both.
+- That the file is saved whole. test/large_output.py reads back one of 134 MB.
 - That the steps of a stage keep their order when jobs are retired.
 - That no stage is empty, and no file is listed twice.
-- The old times, against a minute-by-minute model, and all of the report's text, including which numbers and lists it prints, and their order. test/replay.py compares each line with a model's, for up to 3,000 jobs in a pipeline.
+- The old times, against a minute-by-minute model. So "Before", "Added", "Saved", "Old start" and "Added wait" aren't proved.
+- The list of environments that need a lock between pipelines.
+- All of the report's text, including which numbers and lists it prints, and their order. test/replay.py compares each line with a model's, for up to 3,000 jobs in a pipeline.
 - That the times "without priorities" are those of the same file with its priorities removed, and that the jobs with the lowest number never start later, in sum, than they do there.
-- How quick the stages are. The search is a heuristic. It matches an exhaustive search, in time and then in waiting, on 200 pipelines of 8 jobs and on 1,000 of 7 jobs that compete for environments. With priorities, it matches one on 2,000 pipelines of 8 steps. Of wide pipelines that were made to fit known stages, it finds the best time for 60 of 30 to 89 jobs, and comes within 5% for 10 of 400 jobs. It can miss the best on others, above all on large ones, and nothing bounds by how much.
+- How quick the stages are. The search is a heuristic. It matches an exhaustive search, in time and then in waiting, on 200 pipelines of 8 jobs and on 1,000 of 7 jobs that compete for environments. With priorities, it matches one on 2,000 pipelines of 8 steps. Of wide pipelines that were made to fit known stages, it finds the best time for 60 of 30 to 89 jobs, and comes within 5% for 10 of 400 jobs. It can miss the best on others, and nothing bounds by how much. [REVIEWS.md](REVIEWS.md) has one of just 16 jobs that gets 205 minutes where 163 would do.
