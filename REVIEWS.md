@@ -50,3 +50,25 @@ README.md or NOTES.md allows each of these. I saw each one, and each could hurt 
 
 8. **Some large pipelines take up to a minute.** The case in NOTES.md, a retired job between 1,500 jobs in one environment and 1,500 priority jobs, took 38 s, against 3 s with nothing retired. A shape that NOTES.md doesn't name is slow with few needs: 2,500 jobs in one environment, and then a chain of 2,500 that ends in a priority job, took 61 s, against 1 s with no environment.
 9. **A name with a comma reads as two.** Retiring the job `a, b` prints `Retired: a, b`, even if a job `a` remains.
+
+## 2027-01-08, a second review, at 6423e62
+I looked where the review above didn't, and found no new bug. The code is the same, so its two bugs stand. The first also shows on a smaller pipeline: 300 jobs that each lock the 250 stores of one of 4 regions took 41 s, against 5 s with one environment for each region.
+
+### What I tried
+- 12,000 small pipelines beside a good one, half of them with one or more mistakes. Just the invalid ones were refused. Each message about a pipeline named a real mistake or cycle, and the old output was left alone.
+- Changing one thing and comparing. Retiring a job never made a pipeline longer (600 pipelines). Adding less important priorities never delayed the jobs of priority 1, in sum (1,000). Adding 600 or 2,600 unrelated jobs delayed a priority job by about 2% at most (700).
+- 1,500 pipelines of up to about 2,000 steps, against a known plan or one made by hand: many services with approvals and locks, durations from a minute to a day, and many priority jobs. None was more than about 4% worse.
+- Pipes, standard input, hard and looping links, eight runs on one output, a write that fails halfway, and signals while saving. The output was never left half written, and the next run removed an interrupted one's temporary file.
+- About 75 more shapes and sizes, including 20,000 small pipelines, 99 priority numbers, a chain and a cycle of 5,000, and an output of 4.5 GB, which I didn't read back. None took a minute.
+
+### For the owner to decide
+SPEC.md, README.md or NOTES.md allows each of the first five. I saw each one, and each could hurt a user.
+
+1. **Shifting can change the order of the jobs in one environment, even if that makes the pipeline no shorter.** The report marks them as shifted, but doesn't say that their order changed. Should it, or should the old order be kept?
+   - `migrate` (20 minutes) and `deploy` (5) both lock `prod`, and have no needs. They used to run in that order. Now `deploy` is first, and the total is still 25.
+   - Services a and b each have a chain of build (5 for a, 10 for b), deploy (2) and test (5). The deploys and tests lock `staging`. The old order, and that of the earliest safe stages, is `deploy-a`, `test-a`, `deploy-b`, `test-b`. The new one is `deploy-a`, `deploy-b`, `test-a`, `test-b`, so `test-a` runs against what `deploy-b` left.
+2. **Different priority numbers make approvals wait in turn.** Three deployments (5 minutes) each need an approval of their own (480). With no priorities, or with 1 for all, they start at minute 480. With 1, 2 and 3 they start at 480, 960 and 1,440, so none gains. The report gives those times. A pipeline of 500 services with 99 numbers went from 555 minutes in the old service to 53,131.
+3. **A job can receive two files of one name, with no warning.** `build` and `sign` both produce `app.tar`, and `deploy` needs both. It receives the unsigned file and the signed one, and nothing says which it should use.
+4. **Case is only noticed from A to Z.** Jobs on `MÜNCHEN` and `München` share a stage with no warning, though `Prod` and `prod` are refused.
+5. **Carrying files can take gigabytes.** 3,000 jobs take turns in one environment and produce 3 files each, and a last job needs them all. That input of 434 KB gave an output of 1.3 GB, and took about 5 GB of memory. With 1,000 jobs of 10 files, it was 490 MB and 1.8 GB.
+6. **`"files_from": null` is taken as leaving the field out,** so the job receives the files of its needs, and can be listed as following an approval with no files. A null `priority` or `retired` is refused. Only a comment in src/document.stet gives this rule, and README.md says that "any `files_from`" keeps a job off that list.
