@@ -173,7 +173,7 @@ def earliest_stages(entries, upstream):
 
 
 def old_starts(entries):
-    """Runs the old service, and moves its clock on whenever no job can start."""
+    """Runs the old service on a clock, and returns the starts in the order that they happen."""
     starts, ends, free_at, now = {}, {}, {}, 0
     while len(starts) < len(entries):
         startable = [
@@ -268,6 +268,14 @@ def expected_report(old, upstream, stages, plain_stages):
         if blocked := [other for other in later if name not in upstream[other]]:
             (waits if name in approvals else failures).append(f"{name} blocks {', '.join(blocked)}")
 
+    written = [step for stage in stages for step in stage["jobs"]]
+    reordered = []
+    for used in distinct(used for step in written for used in step["exclusive"]):
+        was = [name for name in starts if used in entries.get(name, {}).get("exclusive", [])]
+        now = [step["name"] for step in written if used in step["exclusive"]]
+        if was != now:
+            reordered += [used, f"was: {', '.join(was)}", f"now: {', '.join(now)}"]
+
     carriers = {}
     for at, stage in enumerate(stages, 1):
         for file in files(stage["carry"]):
@@ -278,7 +286,7 @@ def expected_report(old, upstream, stages, plain_stages):
         for (producer, file), span in carriers.items()
     ]
 
-    received = {step["name"]: step["receives"] for stage in stages for step in stage["jobs"]}
+    received = {step["name"]: step["receives"] for step in written}
     without_files = []
     for name in in_order:
         entry = entries[name]
@@ -293,6 +301,7 @@ def expected_report(old, upstream, stages, plain_stages):
         (f"Pipeline {old['name']}", summary),
         ("Priority jobs", priority_jobs),
         ("Schedule", schedule),
+        ("Environments whose jobs now run in a different order", reordered),
         ("Files carried", carried),
         ("Jobs that follow an approval and receive no files", without_files),
         ("Failures that would now block unrelated work", failures),
