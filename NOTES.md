@@ -18,6 +18,7 @@
 12. Priorities change nothing for a pipeline that has none: not its stages, its report or how quickly it converts.
 13. The "Retired" line names exactly the jobs that were left out.
 14. Retiring changes nothing for a file that has no retired jobs: not its output, its report or how quickly it converts.
+15. The report lists exactly the environments whose jobs changed order, and `now` is the order in the written stages.
 
 ## Other rules
 - Both files are JSON of our own design, as README.md gives them.
@@ -34,6 +35,7 @@
 - A job counts as shifted if it isn't in its earliest safe stage, where steps take turns by rank, and then in the input's order, with each one's needs moved ahead of it. Each takes the first stage that follows its needs, has its environments free, and isn't before any job whose priority number is below its rank.
 - All times assume enough runners, and that carrying a file takes no time.
 - The old times include waiting for exclusive environments. They ignore priorities. A free environment goes to the job that has been ready longest, and ties go by the input's order, with each one's needs moved ahead of it. Stages may find a better order, and then the report says "Saved" in place of "Added".
+- The environments in a different order come just after "Schedule", and the section is left out if it's empty. They go by their first use in the schedule, and then by that job's `exclusive`. `was` is the order in which the jobs got the environment, even if jobs of 0 minutes start at the same minute.
 - A failure used to stop only what depended on it. Now it stops all later stages, while the rest of its own stage finishes.
 - An environment that several pipelines use is only reported. Each job keeps its environments in the output, so that the new service can lock them.
 - The line for a job that follows an approval and receives no files names all the producers that it depends on. Lines and names go in the schedule's order. The section comes just after the place of "Files carried", and is left out if it's empty.

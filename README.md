@@ -41,6 +41,16 @@ Files don't pass through an approval. So the report lists each job that has no `
 
 Any `files_from`, even `[]`, keeps a job off that list. A job that receives some file is never listed, even if it lacks the one that it needs.
 
+## Order in an environment
+Stages keep an environment's jobs apart, but may run them in a new order. The old order rests on typical durations, so a slow or quick run of the old service could change it too. **Only `needs` fixes an order.** The report lists each environment whose order differs, with all of the pipeline's remaining jobs that use it:
+
+    Environments whose jobs now run in a different order
+      staging
+        was: deploy-a, test-a, deploy-b, test-b
+        now: deploy-a, deploy-b, test-a, test-b
+
+Here, `test-a` would test the wrong release. To prevent that, add `test-a` to the `needs` of `deploy-b`.
+
 ## Priorities
 Stages are chosen for total time, which can leave a release waiting behind unrelated work. A `priority` prevents that. Here, `deploy` would otherwise wait eight hours for `legal`:
 
@@ -87,7 +97,7 @@ Other steps may still name it in `needs`. They no longer wait for it, but **they
 
 If `deploy` can do without those files, give it a `files_from` that leaves `warm-cache` out.
 
-In the report, "Before" and "Old start" are those of the old pipeline, in which the retired jobs ran. All the rest covers only the steps that remain. The summary's last line names the retired jobs, in the input's order:
+In the report, "Before", "Old start" and the order in `was` are those of the old pipeline, in which the retired jobs ran. All the rest covers only the steps that remain. The summary's last line names the retired jobs, in the input's order:
 
     Retired: post-status, warm-cache
 
@@ -111,6 +121,7 @@ The report is made from the stages that were saved. These numbers and lists are 
 
 - The list of retired jobs has exactly those that weren't written.
 - The new total adds up all the stages, and a step's new start adds up those before its own. A stage lasts as long as its longest step.
+- The list of environments in a different order has exactly those in which two jobs' written stages go against their turns in the old times. `was` and `now` each have just the environment's jobs, in the order of those turns and of the written stages. Working out the turns is only tested.
 - The list of what a step's failure newly blocks has exactly the steps in later stages that don't depend on it.
 - The list of what a priority job is still behind has exactly the steps in earlier stages that it doesn't depend on.
 - The list of jobs that follow an approval and receive no files has exactly those described under [Output](#output), each with exactly the producers that it depends on. It leaves out retired jobs, even as producers.
@@ -126,7 +137,7 @@ A library puts the jobs in dependency order, and isn't proved to. If its answer 
 - That the file is saved whole. test/large_output.py reads back one of 134 MB.
 - That the steps of a stage keep their order when jobs are retired.
 - That no stage is empty, and no file is listed twice.
-- The old times, against a minute-by-minute model. So "Before", "Added", "Saved", "Old start" and "Added wait" aren't proved.
+- The old times, against a minute-by-minute model. So "Before", "Added", "Saved", "Old start", "Added wait" and the order in `was` aren't proved.
 - The list of environments that need a lock between pipelines.
 - All of the report's text, including which numbers and lists it prints, and their order. test/replay.py compares each line with a model's, for up to 3,000 jobs in a pipeline.
 - That the times "without priorities" are those of the same file with its priorities removed, and that the jobs with the lowest number never start later, in sum, than they do there.

@@ -5,7 +5,8 @@ import ./migration { Migration }
 import ./missing_files
 import ./pipeline { Job }
 import ./placement { place_earliest }
-import ./timing { Timeline }
+import ./reordering { reorderings }
+import ./timing { OldRun, Timeline }
 import ./transfers { File }
 
 pub fn render(migrations: [Migration]) -> Text {
@@ -17,7 +18,7 @@ pub fn render(migrations: [Migration]) -> Text {
 }
 
 // `before` goes by the old ids, and `earliest` has each job's stage before any was shifted.
-data Times { before: Timeline, after: Timeline, earliest: List<Size> }
+data Times { before: OldRun, after: Timeline, earliest: List<Size> }
 
 fn sections_for(migration: Migration) -> List<Text> {
   times = Times {
@@ -30,6 +31,7 @@ fn sections_for(migration: Migration) -> List<Text> {
     summary(migration, times),
     priority_jobs(migration, times),
     schedule(migration, times),
+    reordered_environments(migration, times),
     carried_files(migration),
     jobs_without_files(migration),
     section(
@@ -110,6 +112,19 @@ fn schedule(migration: Migration, times: Times) -> Text {
 
   aligned = unicode.format_table(rows, [:right, :left, :right, :right, :right, :right])
   section("Schedule", aligned.lines().map(line => copy line))
+}
+
+fn reordered_environments(migration: Migration, times: Times) -> Text {
+  jobs = migration.remaining.jobs
+  turns = migration.old_ids.map(old_id => times.before.turns[old_id])
+  var lines = List<Text>()
+  for change in reorderings(migration, turns) {
+    lines.push(change.environment)
+    lines.push("  was: {change.was.map(id => jobs[id].name).join(", ")}")
+    lines.push("  now: {change.now.map(id => jobs[id].name).join(", ")}")
+  }
+
+  section("Environments whose jobs now run in a different order", lines)
 }
 
 fn carried_files(migration: Migration) -> Text {

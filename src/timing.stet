@@ -5,12 +5,18 @@ import ./placement { stage_count }
 
 pub data Timeline { starts: List<Int>, total: Int }
 
+// Jobs of 0 minutes can take turns within one minute, so `turns` counts the jobs that started
+// first.
+pub data OldRun { starts: List<Int>, total: Int, turns: List<Size> }
+
 // In the old service, a job starts once its needs have finished and its environments are free.
-pub fn in_graph(pipeline: Pipeline) -> Timeline {
+pub fn in_graph(pipeline: Pipeline) -> OldRun {
   jobs = pipeline.jobs
-  var starts = List.filled(jobs.size, 0), total = 0
+  var starts = List.filled(jobs.size, 0), total = 0, turns = List<Size>.filled(jobs.size, 0)
   var ends = List<Int?>.filled(jobs.size, none), free_at = Map<Text, Int>()
-  while next_turn(jobs, ends, free_at) is some(turn) {
+  for started in 0..jobs.size {
+    turn = next_turn(jobs, ends, free_at) else panic("a graph without cycles has a ready job")
+    turns[turn.id] = started
     end = turn.start + jobs[turn.id].minutes
     starts[turn.id] = turn.start
     ends[turn.id] = end
@@ -18,7 +24,7 @@ pub fn in_graph(pipeline: Pipeline) -> Timeline {
     for environment in jobs[turn.id].environments { free_at[environment] = end }
   }
 
-  Timeline { starts, total }
+  OldRun { starts, total, turns }
 }
 
 // The order of these fields gives a free environment to the job that has been ready longest.

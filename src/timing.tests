@@ -8,7 +8,7 @@ test "stages make a job wait for a slower one that it doesn't need" {
     Job { name: "next", minutes: 5, needs: [0] },
   ])
 
-  expect in_graph(pipeline) == Timeline { starts: [0, 0, 1], total: 10 }
+  expect in_graph(pipeline) == OldRun { starts: [0, 0, 1], total: 10, turns: [0, 1, 2] }
   expect in_stages(pipeline.jobs, [0, 0, 1]) == Timeline { starts: [0, 0, 10], total: 15 }
 }
 
@@ -20,7 +20,7 @@ test "an environment goes to the job that has waited longest" {
     Job { name: "patient", minutes: 3, environments: ["staging"] },
   ])
 
-  expect in_graph(pipeline) == Timeline { starts: [0, 0, 13, 10], total: 14 }
+  expect in_graph(pipeline) == OldRun { starts: [0, 0, 13, 10], total: 14, turns: [0, 1, 3, 2] }
 }
 
 // Runs the old service a minute at a time.
@@ -55,6 +55,7 @@ test "the old times match a clock that ticks" (seed: u64) {
   timeline = in_graph(pipeline)
   starts = model_starts(pipeline.jobs)
   for id, start in starts { expect timeline.starts[id] == start }
+  for turn, id in starts.keys() { expect timeline.turns[id] == turn }
   expect starts.map((id, start) => start + pipeline.jobs[id].minutes).max() == timeline.total
 }
 
