@@ -1,12 +1,9 @@
 # Notes
 
-## Open questions about the spec
-- What should happen when a job that remains receives files from a retired one? The ticket lets other steps name a retired job in `needs`, but SPEC.md says that every job receives files from the same producers as before (rule 3). For now the rule wins, and the file is refused, even if the files only come by way of `needs`. A `files_from` that leaves the retired job out gets it accepted.
-
 ## Rules that must always hold
 1. Every approval, and every job that isn't retired, is in the new pipeline exactly once. No retired job is.
 2. Every job runs in a later stage than every remaining step that it depends on, even by way of retired jobs.
-3. Every job that remains receives its files from the same producers as before, and no file is dropped on the way.
+3. Every job that remains receives its files from the same producers as before, and no file is dropped on the way. So input is refused if one would receive files from a retired job, even just by `needs`.
 4. No job escapes an approval that used to guard it.
 5. Jobs that share an exclusive environment never share a stage.
 6. The chosen plan is never worse than the earliest safe stages, by the order of preference below. So shifting jobs never makes a pipeline without priorities slower.

@@ -281,3 +281,10 @@ test "a producer may be retired if no job that remains receives its files" {
 
   expect refusal_after_retired_producer(fields) == "accepted"
 }
+
+test "even a log that only comes by way of `needs` keeps its producer from being retired" {
+  jobs = `{"name": "warm-cache", "minutes": 4, "produces": ["warm.log"], "retired": true},`
+    + `{"name": "deploy", "minutes": 8, "needs": ["warm-cache"]}`
+  expect refusal_of_jobs(jobs)
+    == `pipeline "shop": "deploy" takes files from "warm-cache", which is retired`
+}
