@@ -1,0 +1,49 @@
+#!/usr/bin/env python3
+"""Checks that large inputs convert in seconds, and that their plans don't pay for it."""
+import json
+import os
+import resource
+import subprocess
+
+# This is processor time, since other scripts run beside this one.
+LIMIT_SECONDS = 10
+
+
+def limit_time():
+    resource.setrlimit(resource.RLIMIT_CPU, (LIMIT_SECONDS, LIMIT_SECONDS + 1))
+
+
+def convert(what, pipelines):
+    """Takes each pipeline's jobs, and returns each one's stages."""
+    with open("in.json", "w") as file:
+        entries = [{"name": f"p{at}", "jobs": jobs} for at, jobs in enumerate(pipelines)]
+        json.dump({"pipelines": entries}, file)
+    command = [os.environ["PROGRAM"], "in.json", "out.json"]
+    code = subprocess.run(command, stdout=subprocess.DEVNULL, preexec_fn=limit_time).returncode
+    assert code >= 0, f"{what}: stopped by signal {-code}, with a limit of {LIMIT_SECONDS} seconds"
+    assert code == 0, f"{what}: exited with {code}"
+    with open("out.json", encoding="utf-8") as file:
+        return [pipeline["stages"] for pipeline in json.load(file)["pipelines"]]
+
+
+def total(stages):
+    return sum(max(job["minutes"] for job in stage["jobs"]) for stage in stages)
+
+
+def job(number, minutes, exclusive):
+    return {"name": f"a{number}", "minutes": minutes, "exclusive": exclusive}
+
+
+def stores(numbers):
+    return [f"store-{number:04}" for number in numbers]
+
+
+def check_regions():
+    jobs = [job(i, i % 59 + 1, stores(i % 20 * 50 + k for k in range(50))) for i in range(3000)]
+    [plain] = convert("50 stores each", [jobs])
+    jobs[0]["priority"] = 1
+    [prioritized] = convert("50 stores each, and a priority", [jobs])
+    assert total(plain) == total(prioritized) == 4635
+
+
+check_regions()
