@@ -2,6 +2,7 @@
 """Checks that large inputs convert in seconds, and that their plans don't pay for it."""
 import json
 import os
+import random
 import resource
 import subprocess
 
@@ -46,4 +47,23 @@ def check_regions():
     assert total(plain) == total(prioritized) == 4635
 
 
+def check_many_locks(seed, size, groups, group_size, locks):
+    """Each job locks some or all of one group's stores, so its rivals may share any few of them."""
+    rng, jobs = random.Random(seed), []
+    for i in range(size):
+        first = rng.randrange(groups) * group_size
+        chosen = rng.sample(range(first, first + group_size), locks)
+        jobs.append(job(i, rng.randint(1, 60), stores(chosen)))
+        jobs[i]["needs"] = [f"a{rng.randrange(i)}"] if i > 0 and rng.random() < 0.2 else []
+    rng.choice(jobs)["priority"] = 1
+    [stages] = convert(f"{size} jobs that each lock {locks} of {group_size} stores", [jobs])
+    for stage in stages:
+        locked = [store for step in stage["jobs"] for store in step["exclusive"]]
+        assert len(set(locked)) == len(locked)
+
+
 check_regions()
+check_many_locks(1, size=2000, groups=20, group_size=50, locks=40)
+check_many_locks(2, size=2000, groups=1, group_size=1000, locks=50)
+check_many_locks(3, size=2000, groups=1, group_size=100_000, locks=50)
+check_many_locks(4, size=400, groups=4, group_size=500, locks=500)
