@@ -26,10 +26,9 @@ pub fn Outlook.new(jobs: [Job], ignored: BitSet = BitSet()) -> Outlook {
     for environment in job.environments { users.get_or_insert(environment, []).push(id) }
   }
 
-  Outlook {
-    profiles,
-    environments: users.map((_, ids) => ids.sorted_by(id => -Int(jobs[id].minutes))),
-  }
+  // Environments that have the same jobs say the same, so one of them will do.
+  groups = Set.of(users.values()).keys()
+  Outlook { profiles, environments: groups.map(ids => ids.sorted_by(id => -Int(jobs[id].minutes))) }
 }
 
 // The least time from the start of this job's stage until all that depends on it has ended.
@@ -40,7 +39,13 @@ pub fn Outlook.minutes_left(self, jobs: [Job], placed: BitSet, ready: [Size]) ->
   var profile: Profile = []
   for id in ready { raise(edit profile, @profiles[id]) }
   for users in @environments {
-    raise(edit profile, users.filter(id => not placed.has(id)).map(id => Int(jobs[id].minutes)))
+    var at = 0
+    for id in users {
+      if placed.has(id) { continue }
+      if at == profile.size { profile.push(0) }
+      profile[at] = max(profile[at], jobs[id].minutes)
+      at += 1
+    }
   }
 
   profile.sum()

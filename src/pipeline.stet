@@ -27,12 +27,14 @@ pub type Pipeline {
   pub readonly retired: List<Text>,  // These jobs only serve the old service. In the input's order.
   pub readonly ranks: List<Rank>,
   pub readonly upstream: List<BitSet>,
+  pub readonly rivals: List<BitSet>,  // A job with any environment is among its own rivals.
 }
   claim needs_come_first(@jobs)
   claim names_differ(@jobs)
   claim files_come_from_upstream(@jobs)
   claim retiring_loses_no_file(@jobs, @retired)
   claim @upstream.size == @jobs.size and lists_dependencies(@upstream, @jobs)
+  claim lists_rivals(@rivals, @jobs)
   claim @ranks.size == @jobs.size and every id, rank in @ranks { is_rank(rank, id, @jobs) }
 
 // The job doesn't wait for this producer, so even the old service couldn't promise it the files.
@@ -100,7 +102,14 @@ pub fn Pipeline.new(
     }
   }
 
-  Pipeline { name, ranks: find_ranks(jobs, upstream), jobs, retired, upstream }
+  Pipeline {
+    name,
+    ranks: find_ranks(jobs, upstream),
+    rivals: find_rivals(jobs),
+    jobs,
+    retired,
+    upstream,
+  }
 }
 
 pub fn Pipeline.has_priorities(self) -> Bool {
@@ -207,8 +216,66 @@ pub spec fn are_rivals(a: Job, b: Job) -> Bool {
   any environment in a.environments { b.environments.has(environment) }
 }
 
-pub fn Job.shares_environment(self, other: Job) -> Bool {
-  claim result == are_rivals(self, other)
+spec fn lists_rivals(rivals: [BitSet], jobs: [Job]) -> Bool {
+  rivals.size == jobs.size and every id, set in rivals {
+    every other, job in jobs { set.has(other) == are_rivals(jobs[id], job) }
+  }
+}
 
-  @environments.any(environment => other.environments.has(environment))
+// A job may lock hundreds of environments, so their names are looked up once, here, and not for
+// each pair of jobs.
+fn find_rivals(jobs: [Job]) -> List<BitSet> {
+  claim lists_rivals(result, jobs)
+
+  users = find_users(jobs)
+  jobs.map(job => users_of_any(job.environments, users))
+}
+
+// Each environment's jobs.
+type Users = Map<Text, BitSet>
+
+spec fn is_listed(id: Int, environment: Text, users: Users) -> Bool {
+  users.get(environment) is some(set) and set.has(id)
+}
+
+fn find_users(jobs: [Job]) -> Users {
+  claim every name: Text {
+    every id, job in jobs { is_listed(id, name, result) == job.environments.has(name) }
+  }
+
+  var users: Users = Map()
+  for id, job in jobs {
+    invariant every name: Text {
+      every other, user in jobs {
+        is_listed(other, name, users) == (other < id and user.environments.has(name))
+      }
+    }
+
+    for at, environment in job.environments {
+      invariant every name: Text {
+        every other, user in jobs {
+          is_listed(other, name, users)
+            == ((other < id and user.environments.has(name))
+              or (other == id and job.environments[..at].has(name)))
+        }
+      }
+
+      users.get_or_insert(environment, BitSet()).add(id)
+    }
+  }
+
+  users
+}
+
+fn users_of_any(environments: [Text], users: Users) -> BitSet {
+  claim every id: Int {
+    result.has(id) == any name in environments { is_listed(id, name, users) }
+  }
+
+  var set = BitSet()
+  for environment in environments {
+    set.add_all(users.get(environment) else panic("each environment has its users"))
+  }
+
+  set
 }

@@ -122,7 +122,7 @@ fn first_safe_stage(pipeline: Pipeline, id: Size, wish: Size, stage_of: [Size]) 
     invariant every at in taken { is_closed_to(pipeline, id, at, stage_of) }
 
     if (pipeline.ranks[other], other) >= (rank, id) { continue }
-    if job.shares_environment(placed) { taken.add(stage_of[other]) }
+    if pipeline.rivals[id].has(other) { taken.add(stage_of[other]) }
     if placed.priority is some(number) and number < rank { stage = max(stage, stage_of[other]) }
   }
 

@@ -218,7 +218,9 @@ fn best_with_priorities(jobs: [Job]) -> List<Int>? {
   var may_precede = List.filled(jobs.size, all), rivals = List.filled(jobs.size, 0)
   for id, job in jobs {
     for other in 0..id {
-      if job.shares_environment(jobs[other]) { rivals[id] |= 1 << other }
+      if job.environments.any(name => jobs[other].environments.has(name)) {
+        rivals[id] |= 1 << other
+      }
     }
 
     number = job.priority else continue

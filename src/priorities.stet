@@ -14,7 +14,7 @@ pub fn allowed_next(pipeline: Pipeline, placed: BitSet, take ready: List<Size>) 
   // This spares a pipeline without priorities the work below.
   if ready.is_empty() or pipeline.ranks[ready[0]] == unranked { return ready }
 
-  var allowed = List<Size>(), in_use = Set<Text>(), checked = 0
+  var allowed = List<Size>(), kept_out = BitSet(), checked = 0
   for peers in ready.chunks_by(id => pipeline.ranks[id]) {
     if not allowed.is_empty() {
       lower_ranked = pipeline.ranks.count(rank => rank < pipeline.ranks[peers[0]])
@@ -22,12 +22,13 @@ pub fn allowed_next(pipeline: Pipeline, placed: BitSet, take ready: List<Size>) 
     }
 
     for id in allowed[checked..] {
-      if not pipeline.jobs[id].environments.all(name => in_use.add(name)) { return allowed }
+      if kept_out.has(id) { return allowed }
+      kept_out.add_all(pipeline.rivals[id])
     }
 
     checked = allowed.size
     for id in peers {
-      if not pipeline.jobs[id].environments.any(name => in_use.has(name)) { allowed.push(id) }
+      if not kept_out.has(id) { allowed.push(id) }
     }
   }
 

@@ -164,13 +164,11 @@ fn Search.spaced_by(self, gap: Int, longest_first: [Size]) -> List<Size> {
 // After `first`, this takes each candidate that's short enough and whose environments are free.
 // Taking a job only costs time if it keeps out a rival that would have been the better choice.
 fn Search.fill(self, first: Size, candidates: [Size], length: Minutes) -> Group {
-  var members = BitSet.of([first]), in_use = Set.of(@jobs[first].environments)
+  var members = BitSet.of([first]), kept_out = copy @pipeline.rivals[first]
   for id in candidates {
-    job = @jobs[id]
-    if job.minutes > length { continue }
-    if job.environments.any(environment => in_use.has(environment)) { continue }
+    if @jobs[id].minutes > length or kept_out.has(id) { continue }
     members.add(id)
-    in_use.extend(job.environments)
+    kept_out.add_all(@pipeline.rivals[id])
   }
 
   Group { members, length }
@@ -191,9 +189,7 @@ fn Search.add_swaps(self, edit stages: List<Group>, ready: [Size]) {
       if members.has(id) or job.minutes > length { continue }
 
       // Skip a swap that would shorten the stage, since shorter stages have their own leaders.
-      if job.minutes < length and longest.all(other => job.shares_environment(@jobs[other])) {
-        continue
-      }
+      if job.minutes < length and longest.all(other => @pipeline.rivals[id].has(other)) { continue }
 
       add_if_new(edit stages, @fill(id, candidates, length))
       swaps += 1

@@ -13,7 +13,8 @@ pub data OldRun { starts: List<Int>, total: Int, turns: List<Size> }
 pub fn in_graph(pipeline: Pipeline) -> OldRun {
   jobs = pipeline.jobs
   var starts = List.filled(jobs.size, 0), total = 0, turns = List<Size>.filled(jobs.size, 0)
-  var ends = List<Int?>.filled(jobs.size, none), free_at = Map<Text, Int>()
+  var ends = List<Int?>.filled(jobs.size, none)
+  var free_at = List.filled(jobs.size, 0)  // This is when all of each job's environments are free.
   for started in 0..jobs.size {
     turn = next_turn(jobs, ends, free_at) else panic("a graph without cycles has a ready job")
     turns[turn.id] = started
@@ -21,7 +22,7 @@ pub fn in_graph(pipeline: Pipeline) -> OldRun {
     starts[turn.id] = turn.start
     ends[turn.id] = end
     total = max(total, end)
-    for environment in jobs[turn.id].environments { free_at[environment] = end }
+    for rival in pipeline.rivals[turn.id].iter() { free_at[rival] = max(free_at[rival], end) }
   }
 
   OldRun { starts, total, turns }
@@ -32,17 +33,12 @@ data Turn { start: Int, ready: Int, id: Size }
 
 Turn is Ordered
 
-fn next_turn(jobs: [Job], ends: [Int?], free_at: Map<Text, Int>) -> Turn? {
+fn next_turn(jobs: [Job], ends: [Int?], free_at: [Int]) -> Turn? {
   var turns = List<Turn>()
   for id, job in jobs {
     if ends[id] is not none { continue }
     ready = ready_at(job, ends) else continue
-    var start = ready
-    for environment in job.environments {
-      if free_at.get(environment) is some(free) { start = max(start, free) }
-    }
-
-    turns.push(Turn { start, ready, id })
+    turns.push(Turn { start: max(ready, free_at[id]), ready, id })
   }
 
   turns.min()
