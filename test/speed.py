@@ -39,6 +39,16 @@ def stores(numbers):
     return [f"store-{number:04}" for number in numbers]
 
 
+def check_queues():
+    rng = random.Random(0)
+    for what, minutes in ("rising", lambda i: i % 60 + 1), ("random", lambda _: rng.randint(1, 60)):
+        pipelines = [[job(i, minutes(i), ["prod"]) for i in range(100)] for _ in range(200)]
+        written = convert(f"200 pipelines in prod, with {what} durations", pipelines)
+        for jobs, stages in zip(pipelines, written, strict=True):
+            lengths = [total([stage]) for stage in stages]
+            assert lengths == sorted(entry["minutes"] for entry in jobs), "shortest first is best"
+
+
 def check_regions():
     jobs = [job(i, i % 59 + 1, stores(i % 20 * 50 + k for k in range(50))) for i in range(3000)]
     [plain] = convert("50 stores each", [jobs])
@@ -62,6 +72,7 @@ def check_many_locks(seed, size, groups, group_size, locks):
         assert len(set(locked)) == len(locked)
 
 
+check_queues()
 check_regions()
 check_many_locks(1, size=2000, groups=20, group_size=50, locks=40)
 check_many_locks(2, size=2000, groups=1, group_size=1000, locks=50)
