@@ -49,6 +49,28 @@ def check_queues():
             assert lengths == sorted(entry["minutes"] for entry in jobs), "shortest first is best"
 
 
+def modest_pipeline(rng, environments, needs_share, priority_share):
+    """Has about 100 jobs, each in one of the environments."""
+    jobs, longest = [], rng.choice([10, 60, 1000])
+    for i in range(rng.randint(80, 120)):
+        jobs.append(job(i, rng.randint(0, longest), [f"env{rng.randrange(environments)}"]))
+        if i > 0 and rng.random() < needs_share:
+            jobs[i]["needs"] = [f"a{rng.randrange(i)}"]
+        if rng.random() < priority_share:
+            jobs[i]["priority"] = rng.randint(1, 3)
+    return jobs
+
+
+def check_modest(seed, count, minutes, **shape):
+    """The best totals aren't known, so `minutes` is their sum from a slower search."""
+    rng = random.Random(seed)
+    pipelines = [modest_pipeline(rng, **shape) for _ in range(count)]
+    written = convert(f"{count} pipelines with {shape}", pipelines)
+    assert sum(map(total, written)) <= minutes, sum(map(total, written))
+    for at in 0, count // 2, count - 1:
+        assert convert("one pipeline", [pipelines[at]]) == [written[at]], "it differs when alone"
+
+
 def check_regions():
     jobs = [job(i, i % 59 + 1, stores(i % 20 * 50 + k for k in range(50))) for i in range(3000)]
     [plain] = convert("50 stores each", [jobs])
@@ -73,6 +95,10 @@ def check_many_locks(seed, size, groups, group_size, locks):
 
 
 check_queues()
+check_modest(1, 200, minutes=3_591_614, environments=1, needs_share=0, priority_share=0.5)
+check_modest(2, 60, minutes=801_419, environments=1, needs_share=0.05, priority_share=0)
+check_modest(3, 40, minutes=364_682, environments=2, needs_share=0, priority_share=0)
+check_modest(4, 30, minutes=160_339, environments=5, needs_share=0.2, priority_share=0)
 check_regions()
 check_many_locks(1, size=2000, groups=20, group_size=50, locks=40)
 check_many_locks(2, size=2000, groups=1, group_size=1000, locks=50)
