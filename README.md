@@ -136,6 +136,8 @@ A library puts the jobs in dependency order, and isn't proved to. If its answer 
 - That the JSON's fields have the names and defaults above, and that a `files_from` is noticed when it's given. The proved rules rely on both.
 - That the file is saved whole. test/large_output.py reads back one of 134 MB.
 - That the steps of a stage keep their order when jobs are retired.
+- That a pipeline gets the same stages alone as in a file with others.
+- How quickly a file converts. test/speed.py allows ten seconds for 200 pipelines of 100 jobs in one environment, and for 3,000 jobs that each lock 50.
 - That no stage is empty, and no file is listed twice.
 - The old times, against a minute-by-minute model. So "Before", "Added", "Saved", "Old start", "Added wait" and the order in `was` aren't proved.
 - The list of environments that need a lock between pipelines.

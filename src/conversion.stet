@@ -2,6 +2,7 @@
 part proofs/conversion
 
 import json
+import parallel
 import ./document {
   Document, Name, PipelineEntry, describes, has_the_entries, is_that_approval, is_that_job,
   are_ids_of,
@@ -94,17 +95,7 @@ pub fn convert(source: [u8]) -> List<Migration> {
   claim if succeeds { converts(source, result) }
 
   pipelines = input.read_pipelines(source)
-  var migrations = List<Migration>()
-  for at, pipeline in pipelines {
-    invariant migrations.size == at and every done, migration in migrations {
-      migration.before.name == pipelines[done].name
-        and migration.before.jobs == pipelines[done].jobs
-        and migration.before.retired == pipelines[done].retired
-    }
-
-    migrations.push(Migration(pipeline))
-  }
-
+  migrations = parallel.filled_by(pipelines.size, at => Migration(pipelines[at]))
   prove every migration in migrations {
     every entry: PipelineEntry {
       if describes(entry, migration.before) {

@@ -32,7 +32,7 @@ fn effort_for(jobs: [Job]) -> Effort {
 type Draft {
   placed: BitSet,
   stage_of: List<Size>,  // This only has a meaning for the placed jobs.
-  ready: List<Size>,     // These could go in the next stage, and the most urgent is first.
+  ready: List<Size>,     // These are tried in the next stage, and the most urgent is first.
   stages: Size = 0,
   minutes: Int = 0,
   least_total: Int = 0,  // No plan that begins with these stages is quicker than this.
@@ -50,6 +50,7 @@ type Search {
   outlooks: Map<Rank, Outlook>,
   by_urgency: List<Size>,         // This goes by rank first.
   by_priority: List<List<Size>>,  // These are the jobs of each number in use, lowest first.
+  needed: BitSet,                 // These are the jobs that others need.
   effort: Effort,
 }
 
@@ -63,7 +64,17 @@ pub fn propose(pipeline: Pipeline) -> List<Size> {
   by_urgency = ids.sorted_by(id => (ranks[id], -urgency[id]))
   numbers = Set.of(jobs.filter_map(job => job.priority)).keys().sorted()
   by_priority = numbers.map(number => ids.filter(id => jobs[id].priority == number))
-  Search { pipeline, jobs, outlooks, by_urgency, by_priority, effort: effort_for(jobs) }.run()
+  var needed = BitSet()
+  for upstream in pipeline.upstream { needed.add_all(upstream) }
+  Search {
+    pipeline,
+    jobs,
+    outlooks,
+    by_urgency,
+    by_priority,
+    needed,
+    effort: effort_for(jobs),
+  }.run()
 }
 
 fn outlook_of(outlooks: Map<Rank, Outlook>, rank: Rank) -> read Outlook {
@@ -75,7 +86,7 @@ fn Search.run(self) -> List<Size> {
   by_placed[0].push(Draft {
     placed: BitSet(),
     stage_of: List.filled(@jobs.size, 0),
-    ready: priorities.allowed_next(@pipeline, BitSet(), @ready_after(BitSet())),
+    ready: @worth_trying(BitSet(), @ready_after(BitSet())),
     start_sums: List.filled(@by_priority.size, 0),
   })
 
@@ -87,9 +98,12 @@ fn Search.run(self) -> List<Size> {
       // Where drafts are being dropped already, swaps would crowd out better ones with near copies.
       if drafts.size < @effort.drafts { @add_swaps(edit stages, draft.ready) }
       for stage in stages {
-        longer = @extend(draft, stage)
-        placed_count = longer.placed.count()
-        keep_if_promising(edit by_placed[placed_count], longer, @effort.drafts)
+        edit kept = by_placed[count + stage.members.count()]
+        if kept.get(@effort.drafts - 1) is some(last) and @cannot_beat(last, draft, stage) {
+          continue
+        }
+
+        keep_if_promising(edit kept, @extend(draft, stage), @effort.drafts)
       }
     }
   }
@@ -100,6 +114,18 @@ fn Search.run(self) -> List<Size> {
 
 fn Search.ready_after(self, placed: BitSet) -> List<Size> {
   @by_urgency.filter(id => not placed.has(id) and @pipeline.is_ready(id, placed))
+}
+
+// Keeps the ready jobs that a best plan may run next. One that's a rival of all that are left gets
+// a stage to itself. Such jobs can trade places if nothing needs them, so the shortest goes first.
+fn Search.worth_trying(self, placed: BitSet, take ready: List<Size>) -> List<Size> {
+  var allowed = priorities.allowed_next(@pipeline, placed, ready)
+  left = placed.complement(@jobs.size)
+  queued = allowed.filter(id => not @needed.has(id) and @pipeline.rivals[id].has_all(left))
+  shortest = queued.min_by(id => @jobs[id].minutes) else return allowed
+  is_queued = BitSet.of(queued)
+  allowed.retain(id => id == shortest or not is_queued.has(id))
+  allowed
 }
 
 // Jobs that can run side by side. The longest of them takes `length` minutes.
@@ -128,6 +154,8 @@ fn Search.least_length(self, id: Size, ready: [Size]) -> Minutes {
 
 // A job that's too long for a stage keeps all the higher ranks out of it.
 fn Search.within_reach(self, ready: [Size], length: Minutes) -> [Size] {
+  if @pipeline.ranks[ready[0]] == @pipeline.ranks[ready[ready.size - 1]] { return ready }
+
   left_out = ready.first_where(id => @jobs[id].minutes > length) else return ready
   ready[..ready.partition_point(id => @pipeline.ranks[id] <= @pipeline.ranks[left_out])]
 }
@@ -200,7 +228,24 @@ fn Search.add_swaps(self, edit stages: List<Group>, ready: [Size]) {
 }
 
 fn add_if_new(edit stages: List<Group>, take stage: Group) {
-  if not stages.any(other => other.members.key() == stage.members.key()) { stages.push(stage) }
+  if not stages.any(
+    other => other.length == stage.length and other.members.key() == stage.members.key()
+  ) {
+    stages.push(stage)
+  }
+}
+
+// Extending a draft is the slow part of the search, and most of the results would be dropped. Once
+// the priority jobs are placed their starts are fixed, and a new stage never lowers the bound.
+fn Search.cannot_beat(self, other: Draft, draft: Draft, stage: Group) -> Bool {
+  if @pipeline.ranks[draft.ready[0]] != unranked { return false }
+
+  other.score()
+    <= (draft.start_sums[..], draft.least_total, @waiting_after(draft, stage), draft.stages + 1)
+}
+
+fn Search.waiting_after(self, draft: Draft, stage: Group) -> i128 {
+  draft.waiting + i128(stage.length) * (@jobs.size - draft.placed.count() - stage.members.count())
 }
 
 fn Search.extend(self, draft: Draft, stage: Group) -> Draft {
@@ -229,8 +274,8 @@ fn Search.extend(self, draft: Draft, stage: Group) -> Draft {
   }
 
   Draft {
-    ready: priorities.allowed_next(@pipeline, placed, ready),
-    waiting: draft.waiting + i128(stage.length) * (@jobs.size - placed.count()),
+    ready: @worth_trying(placed, ready),
+    waiting: @waiting_after(draft, stage),
     placed,
     stage_of,
     stages: draft.stages + 1,
