@@ -1,7 +1,9 @@
 import bitset { BitSet }
 import ./outlook { Outlook }
 import ./pipeline { Job }
-import ./samples { crowded_pipeline, prioritized, random_pipeline, wide_pipeline }
+import ./samples {
+  crowded_pipeline, prioritized, random_pipeline, tight_pipeline, tricky_pipeline, wide_pipeline,
+}
 
 test "a slow job that nothing needs moves beside another slow one" {
   pipeline = Pipeline("shop", [
@@ -88,31 +90,47 @@ test "proposals are safe as they stand, and no stage is empty" (seed: u64, size:
   expect stage_of.all(stage => stage == 0 or stage_of.has(stage - 1))
 }
 
-// Tries every set of jobs as the last stage of every set of jobs. Each set is a mask of bits.
-// Returns the least total time, and the least waiting that a plan with that time can have.
+// Tries every set of ready jobs as the next stage after every set of jobs. Each set is a mask of
+// bits. Returns the least total time, and the least waiting that a plan with that time can have.
 fn best_possible(jobs: [Job]) -> (Int, Int)? {
-  members = List.filled_by(1 << jobs.size, set => {
-    List.filled_by(jobs.size, id => id).filter(id => ((set >> id) & 1) == 1)
-  })
-
-  var best: List<(Int, Int)?> = [(0, 0)]
-  for done in 1..members.size {
-    var totals = List<(Int, Int)>()
-    for before in 0..done {
-      if (before & done) != before { continue }
-      (so_far, waiting) = best[before] else continue
-      stage = members[done - before]
-      if not stage.all(id => jobs[id].needs.all(need => members[before].has(need))) { continue }
-      environments = stage.flat_map(id => jobs[id].environments)
-      if Set.of(environments).size < environments.size { continue }
-      length = Int(try stage.map(id => jobs[id].minutes).max())
-      totals.push((so_far + length, waiting + length * (jobs.size - members[done].size)))
+  // This has each set's length as a stage, or none if two of its jobs share an environment.
+  var lengths: List<Int?> = [0]
+  for job in jobs {
+    rivals = mask_of(jobs, other => other.environments.any(name => job.environments.has(name)))
+    for set in 0..lengths.size {
+      length = lengths[set].map(minutes => max(minutes, job.minutes))
+      lengths.push(if (set & rivals) == 0 { length } else { none })
     }
-
-    best.push(totals.min())
   }
 
-  best[members.size - 1]
+  needs = jobs.map(job => Set.of(job.needs).keys().sum(need => 1 << need))
+  var best = List<(Int, Int)?>.filled(lengths.size, none)
+  best[0] = (0, 0)
+  for before in 0..best.size {
+    (so_far, waiting) = copy best[before] else continue
+    ready = mask_of(needs, mask => (mask & ~before) == 0) & ~before
+    var stage = ready
+    while stage != 0 {
+      if lengths[stage] is some(length) {
+        done = before | stage
+        found = (so_far + length, waiting + length * (jobs.size - u64(done).count_ones()))
+        if found <= (best[done] else found) { best[done] = found }
+      }
+
+      stage = (stage - 1) & ready
+    }
+  }
+
+  best[best.size - 1]
+}
+
+fn mask_of<T>(items: [T], is_in: fn(T) -> Bool) -> Int {
+  var mask = 0
+  for at, item in items {
+    if is_in(item) { mask |= 1 << at }
+  }
+
+  mask
 }
 
 fn time_and_waiting(pipeline: Pipeline, stage_of: [Size]) -> (Int, Int) {
@@ -134,6 +152,43 @@ test "small pipelines whose jobs compete for environments get the best possible 
     pipeline = crowded_pipeline(u64(seed), 7)
     found = time_and_waiting(pipeline, choose_stages(pipeline))
     if best_possible(pipeline.jobs) != found { missed.push(seed) }
+  }
+
+  expect missed == []
+}
+
+test "pipelines of sixteen jobs get the best possible time" {
+  set_time_limit(120s)
+  var missed = List<u64>()
+  for seed in u64(0)..250 {
+    for pipeline in [
+      tight_pipeline(seed, 16),
+      tricky_pipeline(seed, 4),
+      crowded_pipeline(seed, 16),
+      random_pipeline(seed, 16),
+    ] {
+      (found, _) = time_and_waiting(pipeline, choose_stages(pipeline))
+      if best_possible(pipeline.jobs)?.0 != found { missed.push(seed) }
+    }
+  }
+
+  expect missed == []
+}
+
+test "the order of the input doesn't hide the best plan" (seed: u64) {
+  pipeline = tricky_pipeline(seed, 0)
+  expect best_possible(pipeline.jobs) == time_and_waiting(pipeline, choose_stages(pipeline))
+}
+
+test "these tight pipelines of 17 to 24 jobs get the best possible time too" {
+  set_time_limit(120s)
+  var missed = List<u64>()
+  for seed in u64(0)..200 {
+    pipeline = tight_pipeline(seed, 17 + Size(seed % 8))
+
+    // The first five jobs are a chain, which no plan can be quicker than.
+    (found, _) = time_and_waiting(pipeline, choose_stages(pipeline))
+    if found != pipeline.jobs[..5].sum(job => Int(job.minutes)) { missed.push(seed) }
   }
 
   expect missed == []

@@ -1,5 +1,6 @@
 // Pipelines for the other modules' tests.
 import random
+import ./input
 import ./pipeline { Job, Minutes, Pipeline, Priority }
 
 // Has few durations and environments, so that ties and clashes are common.
@@ -95,6 +96,67 @@ pub fn wide_pipeline(seed: u64, job_count: Size) -> Planted {
 
   Planted { pipeline: Pipeline("wide", jobs), minutes: lengths.sum() }
 }
+
+// Its first five jobs are a chain, which sets the lengths of five stages. The others were made to
+// fill those stages and most of their six environments, so few plans are as quick as the chain.
+pub fn tight_pipeline(seed: u64, job_count: Size) -> Pipeline {
+  var rng = random.new(seed), jobs = List<Job>(), stage_of = List<Int>()
+  lengths = List.filled_by(5, _ => [3, 10, 30, 60][rng.below(4)])
+  var free = List<List<Text>>.filled(5, ["a", "b", "c", "d", "e", "f"])
+  for id in 0..job_count {
+    stage = if id < 5 { id } else { rng.below(5) }
+    slack = if id < 5 { 0 } else { rng.between(0, lengths[stage] * 2 / 5) }
+    var job = Job { name: "job{id}", minutes: Minutes(lengths[stage] - slack) }
+    job.environments = rng.sample(free[stage], min(free[stage].size, [1, 2, 2][rng.below(3)]))
+    free[stage].retain(name => not job.environments.has(name))
+    if id > 0 {
+      need = if id < 5 { id - 1 } else { rng.below(id) }
+      if stage_of[need] < stage and (id < 5 or rng.chance(0.5)) { job.needs.push(need) }
+    }
+
+    jobs.push(job)
+    stage_of.push(stage)
+  }
+
+  Pipeline("tight", jobs)
+}
+
+// Sixteen jobs whose best first stages look unpromising. They're given in any order, and each
+// one's duration is changed by up to `spread` minutes.
+pub fn tricky_pipeline(seed: u64, spread: Size) -> Pipeline {
+  // Each has a name, its minutes, its environments and its needs.
+  var jobs: List<(Text, Int, Text, Text)> = [
+    ("s0_0", 30, "f a", ""),
+    ("s0_2", 29, "c", ""),
+    ("s1_0", 10, "e", "s0_0"),
+    ("s1_1", 7, "a", ""),
+    ("s1_2", 10, "f d", ""),
+    ("s1_3", 6, "b c", "s0_0"),
+    ("s2_0", 60, "c", "s1_0"),
+    ("s2_1", 49, "a e", ""),
+    ("s2_2", 54, "f b", ""),
+    ("s2_6", 45, "", "s0_2"),
+    ("s3_0", 3, "a", "s2_6 s2_0"),
+    ("s3_4", 2, "d", ""),
+    ("s4_0", 60, "e b", "s0_0 s3_0"),
+    ("s4_1", 36, "a", ""),
+    ("s4_3", 58, "f", ""),
+    ("s4_5", 59, "", ""),
+  ]
+
+  var rng = random.new(seed)
+  rng.shuffle(edit jobs)
+  entries = jobs.map(((name, usual, environments, needs)) => {
+    minutes = max(usual + rng.between(-spread, spread), 0)
+    "\{\"name\": \"{name}\", \"minutes\": {minutes}, "
+      + "\"exclusive\": [{quoted(environments)}], \"needs\": [{quoted(needs)}]}"
+  })
+
+  source = `{"pipelines": [{"name": "tricky", "jobs": [` + entries.join(", ") + "]}]}"
+  (input.read_pipelines(source) catch e { panic("{e.message}") })[0]
+}
+
+fn quoted(names: Str) -> Text { names.words().map(name => "\"{name}\"").join(", ") }
 
 // Gives few, some or most of the jobs a priority, out of one, three or all of the numbers.
 pub fn prioritized(pipeline: Pipeline, seed: u64) -> Pipeline {
