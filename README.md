@@ -143,4 +143,8 @@ A library puts the jobs in dependency order, and isn't proved to. If its answer 
 - The list of environments that need a lock between pipelines.
 - All of the report's text, including which numbers and lists it prints, and their order. test/replay.py compares each line with a model's, for up to 3,000 jobs in a pipeline.
 - That the times "without priorities" are those of the same file with its priorities removed, and that the jobs with the lowest number never start later, in sum, than they do there.
-- How quick the stages are. The search is a heuristic. It matches an exhaustive search, in time and then in waiting, on 200 pipelines of 8 jobs and on 1,000 of 7 jobs that compete for environments. With priorities, it matches one on 2,000 pipelines of 8 steps. Of wide pipelines that were made to fit known stages, it finds the best time for 60 of 30 to 89 jobs, and comes within 5% for 10 of 400 jobs. It can miss the best on others, and nothing bounds by how much. [REVIEWS.md](REVIEWS.md) has one of just 16 jobs that gets 205 minutes where 163 would do.
+- How quick the stages are:
+  - For up to 16 steps without priorities, every plan that could be quicker is tried. The total matches that of an exhaustive model on 1,000 pipelines of 16 steps. The waiting matches too on 200 of 8 steps, and on 1,000 of 7 that compete for environments, but it may not be the least on others.
+  - For up to 24 steps, with or without priorities, the same is tried with a limit on the work. It finds the best total for 200 pipelines of 17 to 24 jobs that were made to fit known stages. With priorities, it matches an exhaustive model on 2,000 pipelines of 8 steps.
+  - Beyond that, the search is a heuristic. Of wide pipelines that were made to fit known stages, it finds the best total for 60 of 30 to 89 jobs, and comes within 5% for 10 of 400 jobs.
+  - **A pipeline of more than 16 steps, or with priorities, can still miss its best total,** and nothing bounds by how much.

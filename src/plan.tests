@@ -324,7 +324,14 @@ test "small pipelines with priorities get the best possible plan" {
   expect missed == []
 }
 
-// The search alone would start the deployment at minute 1992.
+test "a priority that costs nothing doesn't hide the best plan" (seed: u64) {
+  plain = tricky_pipeline(seed, 0)
+  jobs = plain.jobs.map(job => if job.name == "s0_0" { Job { ..job, priority: 1 } } else { job })
+  pipeline = Pipeline("shop", jobs)
+  expect best_possible(jobs) == time_and_waiting(pipeline, choose_stages(pipeline))
+}
+
+// The last four jobs take no time, and make this too large for the exhaustive search.
 test "a priority doesn't delay its job, even where the search misses the best plan" {
   pipeline = Pipeline("shop", [
     Job { name: "job0", minutes: 30, environments: ["a", "c", "f", "g"] },
@@ -348,9 +355,14 @@ test "a priority doesn't delay its job, even where the search misses the best pl
     Job { name: "job18", minutes: 8, needs: [7, 11], environments: ["c", "h", "j"] },
     Job { name: "job19", minutes: 2, needs: [9], environments: ["d", "h", "i"] },
     Job { name: "deploy", minutes: 9, needs: List.filled_by(20, id => Size(id)), priority: 1 },
+    Job { name: "smoke", minutes: 0, needs: [20] },
+    Job { name: "warm", minutes: 0, needs: [20] },
+    Job { name: "tag", minutes: 0, needs: [20] },
+    Job { name: "announce", minutes: 0, needs: [20] },
   ])
 
   plan = Plan(pipeline)
+  expect merits_of(pipeline, choose_stages(pipeline))[0] == 1992
   expect merits_of(pipeline, plan.without_priorities)[0] == 1990
   expect merits_of(pipeline, plan.stage_of)[0] == 1990
 }

@@ -3,7 +3,10 @@
 //
 // Finding the very best is NP-hard, so this is a beam search. It builds drafts a stage at a time,
 // and of those that have placed equally many jobs, it goes on with only the most promising. It
-// can miss the best plan, when there are more drafts or next stages than its Effort allows.
+// can miss the best plan, when there are more drafts or next stages than its Effort allows, so
+// exhaustive.stet checks its answer for a small pipeline.
+part exhaustive
+
 import bitset { BitSet }
 import ./outlook { Outlook }
 import ./pipeline { Job, Minutes, Pipeline, Rank, unranked }
@@ -66,7 +69,7 @@ pub fn propose(pipeline: Pipeline) -> List<Size> {
   by_priority = numbers.map(number => ids.filter(id => jobs[id].priority == number))
   var needed = BitSet()
   for upstream in pipeline.upstream { needed.add_all(upstream) }
-  Search {
+  search = Search {
     pipeline,
     jobs,
     outlooks,
@@ -74,22 +77,29 @@ pub fn propose(pipeline: Pipeline) -> List<Size> {
     by_priority,
     needed,
     effort: effort_for(jobs),
-  }.run()
+  }
+
+  found = search.run()
+  best = search.improve_on(found) else found
+  best.stage_of
 }
 
 fn outlook_of(outlooks: Map<Rank, Outlook>, rank: Rank) -> read Outlook {
   outlooks.get(rank) else panic("each rank in use has an outlook")
 }
 
-fn Search.run(self) -> List<Size> {
-  var by_placed = List<List<Draft>>.filled(@jobs.size + 1, [])
-  by_placed[0].push(Draft {
+fn Search.first_draft(self) -> Draft {
+  Draft {
     placed: BitSet(),
     stage_of: List.filled(@jobs.size, 0),
     ready: @worth_trying(BitSet(), @ready_after(BitSet())),
     start_sums: List.filled(@by_priority.size, 0),
-  })
+  }
+}
 
+fn Search.run(self) -> Draft {
+  var by_placed = List<List<Draft>>.filled(@jobs.size + 1, [])
+  by_placed[0].push(@first_draft())
   for count in 0..@jobs.size {
     drafts = replace(edit by_placed[count], [])
     for draft in drafts {
@@ -108,8 +118,7 @@ fn Search.run(self) -> List<Size> {
     }
   }
 
-  best = by_placed[@jobs.size].first() else panic("a graph without cycles always has a ready job")
-  best.stage_of
+  by_placed[@jobs.size].first() else panic("a graph without cycles always has a ready job")
 }
 
 fn Search.ready_after(self, placed: BitSet) -> List<Size> {
