@@ -36,5 +36,14 @@ expect_exit 3 sh -c '"$PROGRAM" old.json unreported.json > /dev/full'
 expect_text err 'the report is incomplete'
 expect_text unreported.json '"stages"'
 
+expect_exit 2 sh -c '"$PROGRAM" old.json both.json > both.json'
+expect_text err 'restage: the output would overwrite the report'
+test ! -s both.json
+
+echo earlier > both.json
+expect_exit 2 sh -c '"$PROGRAM" old.json both.json >> both.json'
+expect_text err 'restage: the output would overwrite the report'
+test "$(cat both.json)" = earlier
+
 expect_exit 0 "$PROGRAM" --help
 expect_text out usage
