@@ -18,6 +18,7 @@
 15. The report lists exactly the environments whose jobs changed order, and `now` is the order in the written stages.
 16. A pipeline gets the same stages alone as in a file with others.
 17. Converting faster doesn't make the pipelines in test/speed.py, or ordinary ones on the whole, any longer.
+18. A run that exits with 0 hasn't overwritten its own report.
 
 ## Other rules
 - Both files are JSON of our own design, as README.md gives them.
@@ -44,4 +45,5 @@
 - A `priority` of `null` is refused, as `null` minutes are.
 - Minutes are whole numbers from 0 to 4,294,967,295. A name that's repeated in one of a job's lists counts once.
 - An existing output file is replaced all at once, unless it's the input, which is refused.
+- If standard output goes to the file that would be replaced, the message is `restage: the output would overwrite the report`. Every other refusal comes first. Nothing is replaced if the output is a device or a pipe, or is /dev/stdout, /dev/stderr, /dev/fd/N or a direct link to one, so those get the stages and then the report.
 - If the report's reader closes its pipe, as `head` does, the command ends quietly with 141. The output file is saved by then.

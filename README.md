@@ -5,7 +5,7 @@ Converts deployment pipelines whose jobs form a dependency graph into stages tha
     stet build
     tmp/main example/pipelines.json tmp/staged.json
 
-That writes the new pipelines to the second file, and prints [this report](example/report.txt). It exits with 1 for invalid pipelines, 2 for wrong arguments or an unreadable input, and 3 if it can't write. Nothing is written unless every pipeline is valid.
+That writes the new pipelines to the second file, and prints [this report](example/report.txt). It exits with 1 for invalid pipelines, 2 for wrong arguments or an unreadable input, and 3 if it can't write. Nothing is written unless every pipeline is valid. It also writes nothing, and exits with 2, if the output would replace the input or the file that standard output goes to, by any name or link.
 
 ## Input
 The file is `{"pipelines": [...]}`, as in [the example](example/pipelines.json). Each pipeline has a `name`, `jobs` and optional `approvals`.
@@ -134,6 +134,7 @@ A library puts the jobs in dependency order, and isn't proved to. If its answer 
 ### Only tested
 - That valid input is accepted, and invalid input is refused with the right message and exit code.
 - That the JSON's fields have the names and defaults above, and that a `files_from` is noticed when it's given. The proved rules rely on both.
+- That the output never replaces the file that the report goes to. It's proved that this is asked before every write, and test/redirects.py checks the answer for links, streams and devices.
 - That the file is saved whole. test/large_output.py reads back one of 134 MB.
 - That the steps of a stage keep their order when jobs are retired.
 - That a pipeline gets the same stages alone as in a file with others.

@@ -10,6 +10,10 @@ import tempfile
 
 SOURCE = '{"pipelines": [{"name": "shop", "jobs": [{"name": "build", "minutes": 9}]}]}'
 REFUSAL = "restage: the output would overwrite the report\n"
+HARD_LINK_NOTE = (
+    "A saved file had other names (hard links), which still have the old contents. "
+    "(said once an hour)\n"
+)
 
 # These all lead to one file.
 NAMES = ["out", "./out", "sub/../out", "sub/up/out", "link", "sub/link-to-link", "hard"]
@@ -21,7 +25,6 @@ def start_again():
     os.mkdir("sub")
     for name, text in {"in": SOURCE, "invalid": "{", "out": "earlier", "other": "earlier"}.items():
         pathlib.Path(name).write_text(text)
-    os.link("out", "hard")
     os.symlink("out", "link")
     os.symlink("../link", "sub/link-to-link")
     os.symlink("..", "sub/up")
@@ -48,6 +51,8 @@ outputs = NAMES + STREAMS + ["other", "new", "/dev/null"]
 for case in itertools.product(outputs, NAMES + ["other"], ["w", "a"]):
     output, destination, mode = case
     start_again()
+    if "hard" in case:
+        os.link("out", "hard")
     with open(destination, mode) as file:
         had, names = read(destination), sorted(os.listdir())
         ending = run("in", output, file)
@@ -55,7 +60,8 @@ for case in itertools.product(outputs, NAMES + ["other"], ["w", "a"]):
         assert ending == (2, REFUSAL), (case, ending)
         assert read(output) == read(destination) == had and sorted(os.listdir()) == names, case
     else:
-        assert ending == (0, ""), (case, ending)
+        # Stet's test build notes that a file with a second name was replaced.
+        assert ending == (0, "") or (output, *ending) == ("hard", 0, HARD_LINK_NOTE), (case, ending)
         assert read(destination) == had + (stages if output in STREAMS else "") + report, case
         assert output in STREAMS + ["/dev/null"] or read(output) == stages, case
 
