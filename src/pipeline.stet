@@ -245,12 +245,6 @@ fn find_users(jobs: [Job]) -> Users {
 
   var users: Users = Map()
   for id, job in jobs {
-    invariant every name: Text {
-      every other, user in jobs {
-        is_listed(other, name, users) == (other < id and user.environments.has(name))
-      }
-    }
-
     for at, environment in job.environments {
       invariant every name: Text {
         every other, user in jobs {

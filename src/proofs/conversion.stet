@@ -11,8 +11,6 @@ proof fn is_written_unless_retired(migration: Migration, old_id: Size) {
 
   prove every at in 0..stages.size {
     has_step(stages[at], name) == is_placed(old_id, at, migration)
-  } by {
-    step_is_where_it_was_placed(migration, old_id, at)
   }
 }
 
