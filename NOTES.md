@@ -29,7 +29,7 @@
 - `files_from` may name a retired job that produces nothing. A retired job's environments still have to be spelled as the others are.
 - An approval may hold up work that it didn't guard, and the report lists each case. A job may be shifted behind an approval that it could have run before, unless priorities forbid it.
 - Names are printed as they are, even with commas.
-- Pipelines have a few thousand jobs at most, and none is refused for its size. The search takes a pipeline of 100 jobs up to about 0.2 seconds, and a file's pipelines are shared among the cores. Beyond that, time and memory grow with the square of the size. Time can grow with its cube if a thousand jobs each need a thousand others, even by way of one retired job.
+- Pipelines have a few thousand jobs at most, and none is refused for its size. A pipeline of 100 jobs can take a few tenths of a second, and a file's pipelines are shared among the cores. Beyond that size, time and memory grow with the square of the size. Time can grow with its cube if a thousand jobs each need a thousand others, even by way of one retired job.
 - Of the plans that the search finds, the order of preference is the least sum of starts for the jobs of each priority number, lowest number first, then the shortest total time, and then the least waiting summed over all jobs. Up to 16 steps without priorities get their best total. For others the search's effort is limited, so a quicker plan may exist. The chosen one may have more stages than the fewest possible. The same input always gives the same stages.
 - The stages without priorities are one of the plans that are tried, with less important steps moved out of the way. So the jobs with the lowest number never start later, in sum, than without priorities. One of them may, and so may those with higher numbers.
 - A job counts as shifted if it isn't in its earliest safe stage, where steps take turns by rank, and then in the input's order, with each one's needs moved ahead of it. Each takes the first stage that follows its needs, has its environments free, and isn't before any job whose priority number is below its rank.

@@ -40,8 +40,7 @@ fn Search.improve_on(self, known: Draft) -> Draft? {
 
 fn Draft.least_times(self) -> ([i128], Int) { (@least_start_sums[..], @least_total) }
 
-// Holding back a job that fits in a stage gains nothing, so these are just the stages that are
-// full.
+// Holding back a job that fits in a stage gains nothing, so these are just the full stages.
 fn Search.all_stages(self, ready: [Size]) -> List<Group> {
   var stages = List<Group>()
   for length in Set.of(ready.map(id => @jobs[id].minutes)) {

@@ -69,16 +69,9 @@ pub fn propose(pipeline: Pipeline) -> List<Size> {
   by_priority = numbers.map(number => ids.filter(id => jobs[id].priority == number))
   var needed = BitSet()
   for upstream in pipeline.upstream { needed.add_all(upstream) }
-  search = Search {
-    pipeline,
-    jobs,
-    outlooks,
-    by_urgency,
-    by_priority,
-    needed,
-    effort: effort_for(jobs),
-  }
 
+  effort = effort_for(jobs)
+  search = Search { pipeline, jobs, outlooks, by_urgency, by_priority, needed, effort }
   found = search.run()
   best = search.improve_on(found) else found
   best.stage_of
@@ -237,11 +230,9 @@ fn Search.add_swaps(self, edit stages: List<Group>, ready: [Size]) {
 }
 
 fn add_if_new(edit stages: List<Group>, take stage: Group) {
-  if not stages.any(
-    other => other.length == stage.length and other.members.key() == stage.members.key()
-  ) {
-    stages.push(stage)
-  }
+  key = stage.members.key()
+  is_known = stages.any(other => other.length == stage.length and other.members.key() == key)
+  if not is_known { stages.push(stage) }
 }
 
 // Extending a draft is the slow part of the search, and most of the results would be dropped. Once

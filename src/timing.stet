@@ -5,8 +5,7 @@ import ./placement { stage_count }
 
 pub data Timeline { starts: List<Int>, total: Int }
 
-// Jobs of 0 minutes can take turns within one minute, so `turns` counts the jobs that started
-// first.
+// `turns` counts the jobs that started before each one, since several can start in one minute.
 pub data OldRun { starts: List<Int>, total: Int, turns: List<Size> }
 
 // In the old service, a job starts once its needs have finished and its environments are free.
