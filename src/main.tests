@@ -3,6 +3,7 @@ import json
 import server/scenarios {
   CommandResult, check_all_or_nothing, check_concurrent, read_file, run_command, write_file,
 }
+import ./transfers { File }
 
 const example: [u8] = embed "../example/pipelines.json"
 const example_report: [u8] = embed "../example/report.txt"
@@ -44,6 +45,11 @@ fn with_tool(scene: fn()) {
   scenarios.run(main, autostart: false, files: files, scene)
 }
 
+fn run_on(source: Str) -> CommandResult {
+  write_file("in.json", source)
+  run_command("in.json out")
+}
+
 test "the new pipelines are written" with scenarios {
   with_tool(() => {
     expect run_command("small out").exit_code == 0
@@ -73,8 +79,7 @@ test "one invalid pipeline leaves the output as it was" with scenarios {
 
 test "an environment that's spelled two ways is refused, and nothing is written" with scenarios {
   with_tool(() => {
-    write_file("in.json", two_spellings)
-    expect run_command("in.json out") == CommandResult {
+    expect run_on(two_spellings) == CommandResult {
       exit_code: 1,
       stderr: `restage: in.json: environment "Prod" (job "deploy" of pipeline "shop") is also `
         + `spelled "prod" (job "migrate" of pipeline "shop")`
@@ -104,8 +109,7 @@ test "an environment that's always spelled one way is written as it is" with sce
     """
 
   with_tool(() => {
-    write_file("in.json", one_spelling_each)
-    expect run_command("in.json out") == CommandResult { stdout: report }
+    expect run_on(one_spelling_each) == CommandResult { stdout: report }
     expect read_file("out")?.count(`"Pre Prod "`) == 2
   })
 }
@@ -161,8 +165,81 @@ test "a pipeline whose jobs are all retired is written with no stages" with scen
     """
 
   with_tool(() => {
-    write_file("in.json", source)
-    expect run_command("in.json out") == CommandResult { stdout: report }
+    expect run_on(source) == CommandResult { stdout: report }
     expect read_file("out") == json.pretty(`{"pipelines":[{"name":"upkeep","stages":[]}]}`) + "\n"
+  })
+}
+
+test "a file with no pipelines is converted" with scenarios {
+  with_tool(() => {
+    expect run_on(`{"pipelines": []}`) == CommandResult { stdout: "There are no pipelines.\n" }
+    expect read_file("out") == json.pretty(`{"pipelines":[]}`) + "\n"
+  })
+}
+
+test "a cycle through an approval is refused, and nothing is written" with scenarios {
+  source = `{"pipelines": [{"name": "shop", "jobs": [`
+    + `{"name": "build", "minutes": 5, "needs": ["sign-off"]},`
+    + `{"name": "test", "minutes": 10, "needs": ["build"]}],`
+    + `"approvals": [{"name": "sign-off", "minutes": 30, "needs": ["test"]}]}]}`
+  with_tool(() => {
+    expect run_on(source) == CommandResult {
+      exit_code: 1,
+      stderr: `restage: in.json: pipeline "shop": the dependencies form a cycle: `
+        + `"build" needs "sign-off" needs "test" needs "build"`
+        + "\n",
+    }
+
+    expect read_file("out") == "earlier"
+  })
+}
+
+test "files from an unrelated job are refused, and nothing is written" with scenarios {
+  source = `{"pipelines": [{"name": "shop", "jobs": [`
+    + `{"name": "build", "minutes": 5, "produces": ["shop.tar"]},`
+    + `{"name": "deploy", "minutes": 8, "files_from": ["build"]}]}]}`
+  with_tool(() => {
+    expect run_on(source) == CommandResult {
+      exit_code: 1,
+      stderr: `restage: in.json: pipeline "shop": "deploy" takes files from "build", `
+        + "but doesn't depend on it\n",
+    }
+
+    expect read_file("out") == "earlier"
+  })
+}
+
+test "a job can receive two files of one name, with no warning" with scenarios {
+  source = `{"pipelines": [{"name": "shop", "jobs": [`
+    + `{"name": "build", "minutes": 5, "produces": ["app.tar"]},`
+    + `{"name": "sign", "minutes": 2, "needs": ["build"], "produces": ["app.tar"]},`
+    + `{"name": "book-slot", "minutes": 1, "needs": ["sign-off"], "retired": true},`
+    + `{"name": "deploy", "minutes": 8, "needs": ["build", "sign", "book-slot"]}],`
+    + `"approvals": [{"name": "sign-off", "minutes": 30, "needs": ["sign"]}]}]}`
+  report = """
+    Pipeline shop
+      Before: 46 minutes
+      After:  45 minutes in 4 stages
+      Saved:  1 minute
+      Retired: book-slot
+
+    Schedule
+      Stage  Job                  Minutes  Old start  New start  Added wait
+          1  build                      5          0          0           0
+          2  sign                       2          5          5           0
+          3  sign-off (approval)       30          7          7           0
+          4  deploy                     8         38         37          -1
+
+    Files carried
+      app.tar from build, through stages 2 to 3
+      app.tar from sign, through stage 3
+
+    """
+
+  with_tool(() => {
+    expect run_on(source) == CommandResult { stdout: report }
+    written = json.decode<staged.Document>(read_file("out") else "")
+    expect written.pipelines[0].stages[3].jobs[0].receives
+      == [File { name: "app.tar", from: "build" }, File { name: "app.tar", from: "sign" }]
   })
 }

@@ -931,3 +931,140 @@ test "sixteen jobs that compete for environments get their best plan" {
 
     """
 }
+
+test "a null files_from takes the files of `needs`, and doesn't keep a job off the list" {
+  report = report_on_entries(
+    [
+      `{"name": "build", "minutes": 5, "produces": ["shop.tar"]}`,
+      `{"name": "lint", "minutes": 7, "needs": ["build"]}`,
+      `{"name": "test", "minutes": 10, "needs": ["build", "lint"], "files_from": null}`,
+      `{"name": "deploy", "minutes": 8, "needs": ["sign-off"], "files_from": null}`,
+    ],
+    [`{"name": "sign-off", "minutes": 30, "needs": ["test"]}`],
+  )
+
+  expect report == """
+    Pipeline shop
+      Before: 60 minutes
+      After:  60 minutes in 5 stages
+      Added:  0 minutes
+
+    Schedule
+      Stage  Job                  Minutes  Old start  New start  Added wait
+          1  build                      5          0          0           0
+          2  lint                       7          5          5           0
+          3  test                      10         12         12           0
+          4  sign-off (approval)       30         22         22           0
+          5  deploy                     8         52         52           0
+
+    Files carried
+      shop.tar from build, through stage 2
+
+    Jobs that follow an approval and receive no files
+      deploy could list in files_from: build
+
+    """
+}
+
+fn approved_regions(name: Str, eu: Priority, us: Priority, jp: Priority) -> Migration {
+  Migration(Pipeline(name, [
+    Job { name: "ok-eu", minutes: 480, is_approval: true },
+    Job { name: "deploy-eu", minutes: 5, needs: [0], priority: eu },
+    Job { name: "ok-us", minutes: 480, is_approval: true },
+    Job { name: "deploy-us", minutes: 5, needs: [2], priority: us },
+    Job { name: "ok-jp", minutes: 480, is_approval: true },
+    Job { name: "deploy-jp", minutes: 5, needs: [4], priority: jp },
+  ]))
+}
+
+test "different priority numbers make unrelated approvals wait in turn" {
+  report = render([approved_regions("ranked", 1, 2, 3), approved_regions("equal", 1, 1, 1)])
+  expect report == """
+    Pipeline ranked
+      Before: 485 minutes
+      After:  1,445 minutes in 4 stages
+      Added:  960 minutes
+      Without priorities, it would take 960 minutes less.
+
+    Priority jobs
+      deploy-eu (priority 1) starts at minute 480, or 480 without priorities
+      deploy-us (priority 2) starts at minute 960, or 480 without priorities
+        still behind: ok-eu, deploy-eu
+      deploy-jp (priority 3) starts at minute 1440, or 480 without priorities
+        still behind: ok-eu, deploy-eu, ok-us, deploy-us
+
+    Schedule
+      Stage  Job               Minutes  Old start  New start  Added wait
+          1  ok-eu (approval)      480          0          0           0
+          2  deploy-eu               5        480        480           0
+          2  ok-us (approval)      480          0        480         480
+          3  deploy-us               5        480        960         480
+          3  ok-jp (approval)      480          0        960         960
+          4  deploy-jp               5        480       1440         960
+
+    Failures that would now block unrelated work
+      deploy-eu blocks deploy-us, ok-jp, deploy-jp
+      deploy-us blocks deploy-jp
+
+    Approvals that would now block unrelated work, until they're given
+      ok-eu blocks ok-us, deploy-us, ok-jp, deploy-jp
+      ok-us blocks ok-jp, deploy-jp
+
+    Pipeline equal
+      Before: 485 minutes
+      After:  485 minutes in 2 stages
+      Added:  0 minutes
+
+    Priority jobs
+      deploy-eu (priority 1) starts at minute 480, or 480 without priorities
+        still behind: ok-us, ok-jp
+      deploy-us (priority 1) starts at minute 480, or 480 without priorities
+        still behind: ok-eu, ok-jp
+      deploy-jp (priority 1) starts at minute 480, or 480 without priorities
+        still behind: ok-eu, ok-us
+
+    Schedule
+      Stage  Job               Minutes  Old start  New start  Added wait
+          1  ok-eu (approval)      480          0          0           0
+          1  ok-us (approval)      480          0          0           0
+          1  ok-jp (approval)      480          0          0           0
+          2  deploy-eu               5        480        480           0
+          2  deploy-us               5        480        480           0
+          2  deploy-jp               5        480        480           0
+
+    Approvals that would now block unrelated work, until they're given
+      ok-eu blocks deploy-us, deploy-jp
+      ok-us blocks deploy-eu, deploy-jp
+      ok-jp blocks deploy-eu, deploy-us
+
+    """
+}
+
+test "an approval stays, and holds up other work, even if all that it guarded is retired" {
+  report = report_on_entries(
+    [
+      `{"name": "build", "minutes": 10}`,
+      `{"name": "deploy", "minutes": 8, "needs": ["build"]}`,
+      `{"name": "old-feed", "minutes": 4, "needs": ["legal"], "retired": true}`,
+    ],
+    [`{"name": "legal", "minutes": 480}`],
+  )
+
+  expect report == """
+    Pipeline shop
+      Before: 484 minutes
+      After:  488 minutes in 2 stages
+      Added:  4 minutes
+      Retired: old-feed
+
+    Schedule
+      Stage  Job               Minutes  Old start  New start  Added wait
+          1  build                  10          0          0           0
+          1  legal (approval)      480          0          0           0
+          2  deploy                  8         10        480         470
+
+    Approvals that would now block unrelated work, until they're given
+      legal blocks deploy
+
+    """
+}
