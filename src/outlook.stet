@@ -4,13 +4,17 @@
 // stage is at least as long as their longest job, its second longest as their second, and so on. A
 // profile lists such minimums, longest first.
 import bitset { BitSet }
-import ./pipeline { Job }
+import ./pipeline { Job, Minutes }
 
 type Profile = List<Int>
 
+// A job, and the numbers that an outlook has given to its environments.
+data User { id: Size, minutes: Minutes, environments: List<u32> }
+
 pub type Outlook {
-  profiles: List<Profile>,         // These cover all the chains that begin at each job.
-  environments: List<List<Size>>,  // These are each environment's jobs, longest first.
+  profiles: List<Profile>,  // These cover all the chains that begin at each job.
+  users: List<User>,        // The longest is first.
+  environment_count: Size,
 }
 
 // The bound leaves out the `ignored` jobs, and so any chain that passes through one is cut there.
@@ -28,24 +32,44 @@ pub fn Outlook.new(jobs: [Job], ignored: BitSet = BitSet()) -> Outlook {
 
   // Environments that have the same jobs say the same, so one of them will do.
   groups = Set.of(users.values()).keys()
-  Outlook { profiles, environments: groups.map(ids => ids.sorted_by(id => -Int(jobs[id].minutes))) }
+  Outlook { profiles, users: longest_first(jobs, groups), environment_count: groups.size }
+}
+
+fn longest_first(jobs: [Job], groups: [List<Size>]) -> List<User> {
+  var users =
+    List.filled_by(jobs.size, id => { User { id, minutes: jobs[id].minutes, environments: [] } })
+
+  for number, ids in groups {
+    for id in ids { users[id].environments.push(u32(number)) }
+  }
+
+  users.retain(user => not user.environments.is_empty())
+  users.sort_by(user => -Int(user.minutes))
+  users
 }
 
 // The least time from the start of this job's stage until all that depends on it has ended.
 pub fn Outlook.minutes_from(self, id: Size) -> Int { @profiles[id].sum() }
 
 // `ready` has the jobs that aren't placed, but whose needs all are.
-pub fn Outlook.minutes_left(self, jobs: [Job], placed: BitSet, ready: [Size]) -> Int {
+pub fn Outlook.minutes_left(self, placed: BitSet, ready: [Size]) -> Int {
   var profile: Profile = []
   for id in ready { raise(edit profile, @profiles[id]) }
-  for users in @environments {
-    var at = 0
-    for id in users {
-      if placed.has(id) { continue }
-      if at == profile.size { profile.push(0) }
-      profile[at] = max(profile[at], jobs[id].minutes)
-      at += 1
+
+  // The first job to be the Nth of any environment is the longest Nth job of them all.
+  var counts = List<u32>.filled(@environment_count, 0), at = 0
+  for user in @users {
+    if placed.has(user.id) { continue }
+    var most: u32 = 0
+    for environment in user.environments {
+      counts[environment] += 1
+      most = max(most, counts[environment])
     }
+
+    if most <= at { continue }
+    if at == profile.size { profile.push(0) }
+    profile[at] = max(profile[at], user.minutes)
+    at += 1
   }
 
   profile.sum()

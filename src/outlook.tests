@@ -13,9 +13,9 @@ test "the bound combines chains and environments" {
 
   outlook = Outlook(jobs)
   expect outlook.minutes_from(0) == 6 + 4
-  expect outlook.minutes_left(jobs, BitSet(), [0, 2, 3, 4]) == 9 + 4 + 1
-  expect outlook.minutes_left(jobs, BitSet.of([0, 2]), [1, 3, 4]) == 6 + 1
-  expect outlook.minutes_left(jobs, BitSet.of([0, 1, 2, 3, 4]), []) == 0
+  expect outlook.minutes_left(BitSet(), [0, 2, 3, 4]) == 9 + 4 + 1
+  expect outlook.minutes_left(BitSet.of([0, 2]), [1, 3, 4]) == 6 + 1
+  expect outlook.minutes_left(BitSet.of([0, 1, 2, 3, 4]), []) == 0
 }
 
 // The search relies on this to drop a draft without working out its bound.
@@ -27,7 +27,7 @@ test "the bound never falls by more than the stage that was added" (seed: u64) {
   least_totals = List.filled_by(lengths.size + 1, at => {
     placed = BitSet.of(ids.filter(id => stage_of[id] < at))
     ready = ids.filter(id => not placed.has(id) and pipeline.is_ready(id, placed))
-    lengths[..at].sum() + Outlook(jobs).minutes_left(jobs, placed, ready)
+    lengths[..at].sum() + Outlook(jobs).minutes_left(placed, ready)
   })
 
   expect least_totals.is_sorted()

@@ -221,7 +221,7 @@ test "the search's lower bound is never above the best possible time" (seed: u64
   jobs = crowded_pipeline(seed, 7).jobs
   ready = List.filled_by(jobs.size, id => Size(id)).filter(id => jobs[id].needs.is_empty())
   (best, _) = best_possible(jobs) else panic("every pipeline has a plan")
-  expect Outlook(jobs).minutes_left(jobs, BitSet(), ready) <= best
+  expect Outlook(jobs).minutes_left(BitSet(), ready) <= best
 }
 
 test "jobs only leave their earliest stages if that saves time or waiting" {

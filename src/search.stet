@@ -260,7 +260,7 @@ fn Search.extend(self, draft: Draft, stage: Group) -> Draft {
   var minutes_left = 0, waits = List<Int>()
   if ready.first() is some(first) {
     rank = @pipeline.ranks[first]
-    minutes_left = outlook_of(@outlooks, rank).minutes_left(@jobs, placed, ready)
+    minutes_left = outlook_of(@outlooks, rank).minutes_left(placed, ready)
     if rank != unranked {
       waits = priorities.least_waits(@pipeline, placed, rank, minutes_left)
     }
