@@ -4,7 +4,7 @@ part proofs/conversion
 import json
 import parallel
 import ./document {
-  Document, Name, PipelineEntry, describes, has_the_entries, is_that_approval, is_that_job,
+  InputDocument, Name, PipelineEntry, describes, has_the_entries, is_that_approval, is_that_job,
   are_ids_of,
 }
 import ./input
@@ -17,7 +17,7 @@ import ./staged { Stage }
 
 // Each pipeline in the source has its migration, in the same order.
 pub spec fn converts(source: [u8], migrations: [Migration]) -> Bool {
-  any written: Document {
+  any written: InputDocument {
     json.means_strictly(json.unmarked(source), written)
       and spelling.has_no_clash(written.pipelines)
       and migrations.size == written.pipelines.size
@@ -70,16 +70,16 @@ pub spec fn ran_before(name: Str, at: Int, stages: [Stage]) -> Bool {
 }
 
 pub spec fn has_step(stage: Stage, name: Str) -> Bool {
-  (any step in stage.jobs { step.name == name })
-    or any step in stage.approvals { step.name == name }
+  (any job in stage.jobs { job.name == name })
+    or any approval in stage.approvals { approval.name == name }
 }
 
 // Two jobs of a stage never use one environment, even if each were to spell it in its own way.
 pub spec fn no_environment_is_contested(stages: [Stage]) -> Bool {
   every stage in stages {
-    every step in stage.jobs {
+    every job in stage.jobs {
       every other in stage.jobs {
-        if step.name != other.name { are_apart(step.exclusive, other.exclusive) }
+        if job.name != other.name { are_apart(job.exclusive, other.exclusive) }
       }
     }
   }
@@ -109,7 +109,7 @@ pub fn convert(source: [u8]) -> List<Migration> {
   }
 
   prove every migration in migrations {
-    every written: Document {
+    every written: InputDocument {
       every entry in written.pipelines {
         if spelling.has_no_clash(written.pipelines) and describes(entry, migration.before) {
           no_environment_is_contested(migration.after.stages)

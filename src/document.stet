@@ -7,7 +7,7 @@ pub type Name = Text
   where not it.is_blank(), "can't be blank",
     not it.chars.any(c => c.is_unsafe_to_print()), "can't have control characters"
 
-pub data Document { pipelines: List<PipelineEntry> }
+pub data InputDocument { pipelines: List<PipelineEntry> }
 pub data PipelineEntry { name: Name, jobs: List<JobEntry>, approvals: List<ApprovalEntry> = [] }
 pub data ApprovalEntry { name: Name, minutes: Minutes, needs: List<Name> = [] }
 
@@ -22,7 +22,7 @@ pub data JobEntry {
   files_from: List<Name>??,  // If this is left out or null, it's the same as `needs`.
 }
 
-pub Document is Json
+pub InputDocument is Json
 pub JobEntry is Json { null_is_none = false }  // A null priority is refused, as null minutes are.
 
 pub fn JobEntry.listed_producers(self) -> List<Name>? { try @files_from }

@@ -4,8 +4,8 @@ part proofs/input
 import graph
 import json
 import ./document {
-  ApprovalEntry, Document, JobEntry, Name, PipelineEntry, are_ids_of, are_same_names, describes,
-  has_the_entries, is_that_approval, is_that_job, names_the_retired,
+  ApprovalEntry, InputDocument, JobEntry, Name, PipelineEntry, are_ids_of, are_same_names,
+  describes, has_the_entries, is_that_approval, is_that_job, names_the_retired,
 }
 import ./pipeline { Job, Pipeline, RetiredProducer, UnrelatedProducer }
 import ./spelling
@@ -15,7 +15,7 @@ pub data Invalid { message: Text }
 pub fn read_pipelines(source: [u8]) -> List<Pipeline> {
   // Each graph says just what the file said of that pipeline, and no environments clash.
   claim if succeeds {
-    any written: Document {
+    any written: InputDocument {
       json.means_strictly(json.unmarked(source), written)
         and spelling.has_no_clash(written.pipelines)
         and result.size == written.pipelines.size
@@ -24,7 +24,9 @@ pub fn read_pipelines(source: [u8]) -> List<Pipeline> {
   }
 
   // This is strict because a misspelled "needs" would otherwise drop an approval without a word.
-  written = json.decode_strict<Document>(source) catch e { fail Invalid { message: explain(e) } }
+  written = json.decode_strict<InputDocument>(source) catch e {
+    fail Invalid { message: explain(e) }
+  }
 
   if first_repeated(written.pipelines.map(entry => entry.name)) is some(name) {
     fail Invalid { message: "two pipelines are named \"{name}\"" }

@@ -53,7 +53,7 @@ fn run(options: Options) {
 fn save(options: Options, migrations: [Migration]) {
   // The output is the JSON of each migration's stages, in order, and of nothing else.
   claim before write_output(_, contents) {
-    any document: staged.Document {
+    any document: staged.OutputDocument {
       json.means(contents, document)
         and document.pipelines == migrations.map(migration => migration.after)
     }
@@ -77,7 +77,7 @@ fn save(options: Options, migrations: [Migration]) {
     fail Failure.cannot_start("the output would overwrite the report")
   }
 
-  document = staged.Document { pipelines: migrations.map(migration => migration.after) }
+  document = staged.OutputDocument { pipelines: migrations.map(migration => migration.after) }
   write_output(options.output.path(), staged.to_json(document))
 }
 

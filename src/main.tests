@@ -238,7 +238,7 @@ test "a job can receive two files of one name, with no warning" with scenarios {
 
   with_tool(() => {
     expect run_on(source) == CommandResult { stdout: report }
-    written = json.decode<staged.Document>(read_file("out") else "")
+    written = json.decode<staged.OutputDocument>(read_file("out") else "")
     expect written.pipelines[0].stages[3].jobs[0].receives
       == [File { name: "app.tar", from: "build" }, File { name: "app.tar", from: "sign" }]
   })

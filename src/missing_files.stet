@@ -38,8 +38,8 @@ spec fn needs_an_approval(id: Size, jobs: [Job]) -> Bool {
 // This goes by the stages that are written, and not by what the graph says a job should receive.
 spec fn receives_nothing(job: Job, stages: [Stage]) -> Bool {
   every stage in stages {
-    every step in stage.jobs {
-      if step.name == job.name { step.receives.is_empty() }
+    every written in stage.jobs {
+      if written.name == job.name { written.receives.is_empty() }
     }
   }
 }

@@ -1,15 +1,15 @@
 // The rules in NOTES.md, stated between the old jobs and the stages that are written. They find
 // jobs by name, as the new service does, and know nothing of how the stages were chosen.
 import ./pipeline { Job, depends_on, leads_to }
-import ./staged { ApprovalStep, JobStep, Stage }
+import ./staged { StagedApproval, StagedJob, Stage }
 import ./transfers { File, is_produced_by_any }
 
 // An approval only counts if it's still an approval.
 pub spec fn runs(stage: Stage, job: Job) -> Bool {
   if job.is_approval {
-    any approval in stage.approvals { approval.name == job.name }
+    any written in stage.approvals { written.name == job.name }
   } else {
-    any step in stage.jobs { step.name == job.name }
+    any written in stage.jobs { written.name == job.name }
   }
 }
 
@@ -26,7 +26,8 @@ spec fn runs_twice(stages: [Stage], job: Job) -> Bool {
 }
 
 pub spec fn repeats_no_step(stage: Stage) -> Bool {
-  stage.jobs.all_distinct(step => step.name) and stage.approvals.all_distinct(step => step.name)
+  stage.jobs.all_distinct(job => job.name)
+    and stage.approvals.all_distinct(approval => approval.name)
 }
 
 pub spec fn no_stage_repeats_a_step(stages: [Stage]) -> Bool {
@@ -76,43 +77,43 @@ pub spec fn rivals_never_meet(jobs: [Job], stages: [Stage]) -> Bool {
   }
 }
 
-pub spec fn is_same_job(step: JobStep, job: Job, jobs: [Job]) -> Bool {
-  step.name == job.name
-    and step.minutes == job.minutes
-    and step.exclusive == job.environments
-    and step.produces == job.produces
+pub spec fn is_same_job(written: StagedJob, job: Job, jobs: [Job]) -> Bool {
+  written.name == job.name
+    and written.minutes == job.minutes
+    and written.exclusive == job.environments
+    and written.produces == job.produces
     and every file: File {
-      step.receives.has(file) == is_produced_by_any(file, jobs, job.files_from)
+      written.receives.has(file) == is_produced_by_any(file, jobs, job.files_from)
     }
 }
 
 pub spec fn jobs_are_unchanged(jobs: [Job], stages: [Stage]) -> Bool {
   every stage in stages {
-    every step in stage.jobs {
-      any job in jobs { not job.is_approval and is_same_job(step, job, jobs) }
+    every written in stage.jobs {
+      any job in jobs { not job.is_approval and is_same_job(written, job, jobs) }
     }
   }
 }
 
-pub spec fn is_same_approval(step: ApprovalStep, job: Job) -> Bool {
-  job.is_approval and step.name == job.name and step.minutes == job.minutes
+pub spec fn is_same_approval(written: StagedApproval, job: Job) -> Bool {
+  job.is_approval and written.name == job.name and written.minutes == job.minutes
 }
 
 pub spec fn approvals_are_unchanged(jobs: [Job], stages: [Stage]) -> Bool {
   every stage in stages {
-    every step in stage.approvals {
-      any job in jobs { is_same_approval(step, job) }
+    every written in stage.approvals {
+      any job in jobs { is_same_approval(written, job) }
     }
   }
 }
 
 pub spec fn reads(stage: Stage, file: File) -> Bool {
-  stage.carry.has(file) or any step in stage.jobs { step.receives.has(file) }
+  stage.carry.has(file) or any job in stage.jobs { job.receives.has(file) }
 }
 
 pub spec fn hands_on(stage: Stage, file: File) -> Bool {
   stage.carry.has(file)
-    or any step in stage.jobs { step.name == file.from and step.produces.has(file.name) }
+    or any job in stage.jobs { job.name == file.from and job.produces.has(file.name) }
 }
 
 pub spec fn no_file_is_dropped(stages: [Stage]) -> Bool {
@@ -125,7 +126,7 @@ pub spec fn no_file_is_dropped(stages: [Stage]) -> Bool {
 
 pub spec fn is_received_later(file: File, at: Int, stages: [Stage]) -> Bool {
   any later, stage in stages {
-    later > at and any step in stage.jobs { step.receives.has(file) }
+    later > at and any job in stage.jobs { job.receives.has(file) }
   }
 }
 
@@ -148,8 +149,8 @@ pub spec fn stages_match(jobs: [Job], stage_of: [Size], stages: [Stage]) -> Bool
 
 // A stage lasts as long as its longest step.
 pub spec fn length_of(stage: Stage) -> Int {
-  longest_job = stage.jobs.map(step => step.minutes).max() else 0
-  longest_approval = stage.approvals.map(step => step.minutes).max() else 0
+  longest_job = stage.jobs.map(job => job.minutes).max() else 0
+  longest_approval = stage.approvals.map(approval => approval.minutes).max() else 0
   max(longest_job, longest_approval)
 }
 

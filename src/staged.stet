@@ -10,9 +10,9 @@ import ./transfers {
 }
 
 pub data StagedPipeline { name: Text, stages: List<Stage> }
-pub data Stage { jobs: List<JobStep>, approvals: List<ApprovalStep>, carry: List<File> }
+pub data Stage { jobs: List<StagedJob>, approvals: List<StagedApproval>, carry: List<File> }
 
-pub data JobStep {
+pub data StagedJob {
   name: Text,
   minutes: Minutes,
   exclusive: List<Text>,
@@ -20,13 +20,13 @@ pub data JobStep {
   receives: List<File>,
 }
 
-pub data ApprovalStep { name: Text, minutes: Minutes }
+pub data StagedApproval { name: Text, minutes: Minutes }
 
-pub data Document { pipelines: List<StagedPipeline> }
+pub data OutputDocument { pipelines: List<StagedPipeline> }
 
-pub Document is Json
+pub OutputDocument is Json
 
-pub fn to_json(document: Document) -> Text {
+pub fn to_json(document: OutputDocument) -> Text {
   claim json.means(result, document)
 
   json.pretty(json.encode(document)) + "\n"
@@ -99,9 +99,9 @@ fn build_stage(pipeline: Pipeline, stage_of: [Size], at: Size) -> Stage {
 
     if stage_of[id] != at { continue }
     if job.is_approval {
-      stage.approvals.push(ApprovalStep { name: job.name, minutes: job.minutes })
+      stage.approvals.push(StagedApproval { name: job.name, minutes: job.minutes })
     } else {
-      stage.jobs.push(job_step(job, jobs))
+      stage.jobs.push(staged_job(job, jobs))
     }
   }
 
@@ -109,10 +109,10 @@ fn build_stage(pipeline: Pipeline, stage_of: [Size], at: Size) -> Stage {
   stage
 }
 
-fn job_step(job: Job, jobs: [Job]) -> JobStep {
+fn staged_job(job: Job, jobs: [Job]) -> StagedJob {
   claim is_same_job(result, job, jobs)
 
-  JobStep {
+  StagedJob {
     name: job.name,
     minutes: job.minutes,
     exclusive: job.environments,

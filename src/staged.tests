@@ -33,7 +33,7 @@ test "a file is only carried once a stage, and only if a later job receives it" 
   for at, stage in stages {
     for file in stage.carry {
       expect stage.carry.count(other => other == file) == 1
-      expect stages[at + 1..].any(later => later.jobs.any(step => step.receives.has(file)))
+      expect stages[at + 1..].any(later => later.jobs.any(job => job.receives.has(file)))
     }
   }
 }

@@ -156,7 +156,11 @@ proof fn written_needs_come_first(entry: PipelineEntry, migration: Migration) {
   }
 }
 
-proof fn rivals_have_one_spelling(written: Document, entry: PipelineEntry, migration: Migration) {
+proof fn rivals_have_one_spelling(
+  written: InputDocument,
+  entry: PipelineEntry,
+  migration: Migration,
+) {
   spec jobs = migration.remaining.jobs
   spec stages = migration.after.stages
 

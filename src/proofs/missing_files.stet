@@ -11,17 +11,17 @@ proof fn receives_what_is_produced(migration: Migration, id: Int) {
     == every source in jobs[id].files_from { jobs[source].produces.is_empty() }
 
   prove every stage in stages {
-    every step in stage.jobs {
-      if step.name == jobs[id].name { rules.is_same_job(step, jobs[id], jobs) }
+    every written in stage.jobs {
+      if written.name == jobs[id].name { rules.is_same_job(written, jobs[id], jobs) }
     }
   }
 
   prove rules.runs(stages[migration.stage_of[id]], jobs[id])
 
   prove every stage in stages {
-    every step in stage.jobs {
-      if step.name == jobs[id].name and step.receives.size > 0 {
-        is_produced_by_any(step.receives[0], jobs, jobs[id].files_from)
+    every written in stage.jobs {
+      if written.name == jobs[id].name and written.receives.size > 0 {
+        is_produced_by_any(written.receives[0], jobs, jobs[id].files_from)
       }
     }
   }

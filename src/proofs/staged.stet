@@ -6,14 +6,14 @@ spec fn has_its_jobs(stage: Stage, at: Int, jobs: [Job], stage_of: [Size]) -> Bo
 }
 
 spec fn has_same_jobs(stage: Stage, jobs: [Job]) -> Bool {
-  every step in stage.jobs {
-    any job in jobs { not job.is_approval and is_same_job(step, job, jobs) }
+  every written in stage.jobs {
+    any job in jobs { not job.is_approval and is_same_job(written, job, jobs) }
   }
 }
 
 spec fn has_same_approvals(stage: Stage, jobs: [Job]) -> Bool {
-  every step in stage.approvals {
-    any job in jobs { is_same_approval(step, job) }
+  every written in stage.approvals {
+    any job in jobs { is_same_approval(written, job) }
   }
 }
 
@@ -74,7 +74,7 @@ proof fn what_is_carried_is_received(
 
   prove every id, job in jobs {
     if is_produced_by_any(file, jobs, job.files_from) {
-      any step in stages[stage_of[id]].jobs { step.receives.has(file) }
+      any written in stages[stage_of[id]].jobs { written.receives.has(file) }
     }
   }
 }
