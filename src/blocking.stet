@@ -3,15 +3,15 @@ import ./migration { Migration }
 import ./pipeline { depends_on }
 import ./rules { runs_after }
 
-// The jobs that can no longer run unless this one succeeds.
+// The steps that can no longer run unless this one succeeds.
 pub fn newly_blocked(migration: Migration, blocker: Size) -> List<Size> {
-  require blocker < migration.remaining.jobs.size
-  spec jobs = migration.remaining.jobs
-  claim every id in result { id < jobs.size }
-  claim every id, job in jobs {
+  require blocker < migration.remaining.steps.size
+  spec steps = migration.remaining.steps
+  claim every id in result { id < steps.size }
+  claim every id, step in steps {
     result.has(id)
-      == (runs_after(migration.after.stages, job, jobs[blocker])
-        and not depends_on(jobs, id, blocker))
+      == (runs_after(migration.after.stages, step, steps[blocker])
+        and not depends_on(steps, id, blocker))
   }
 
   stage_of = migration.stage_of
@@ -25,14 +25,15 @@ pub fn newly_blocked(migration: Migration, blocker: Size) -> List<Size> {
   blocked
 }
 
-// The jobs that this one now has to wait for, though it doesn't need them, in the schedule's order.
+// The steps that this one now has to wait for, though it doesn't need them, in the schedule's
+// order.
 pub fn still_behind(migration: Migration, id: Size) -> List<Size> {
-  require id < migration.remaining.jobs.size
-  spec jobs = migration.remaining.jobs
-  claim every other in result { other < jobs.size }
-  claim every other, job in jobs {
+  require id < migration.remaining.steps.size
+  spec steps = migration.remaining.steps
+  claim every other in result { other < steps.size }
+  claim every other, step in steps {
     result.has(other)
-      == (runs_after(migration.after.stages, jobs[id], job) and not depends_on(jobs, id, other))
+      == (runs_after(migration.after.stages, steps[id], step) and not depends_on(steps, id, other))
   }
 
   stage_of = migration.stage_of

@@ -1,11 +1,11 @@
-import ./pipeline { Job, Pipeline }
+import ./pipeline { Step, Pipeline }
 
 test "only unrelated jobs in later stages are newly blocked" {
   pipeline = Pipeline("shop", [
-    Job { name: "build", minutes: 1 },
-    Job { name: "lint", minutes: 1 },
-    Job { name: "test", minutes: 1, needs: [0] },
-    Job { name: "deploy", minutes: 1, needs: [2] },
+    Step { name: "build", minutes: 1 },
+    Step { name: "lint", minutes: 1 },
+    Step { name: "test", minutes: 1, needs: [0] },
+    Step { name: "deploy", minutes: 1, needs: [2] },
   ])
 
   migration = Migration(pipeline)

@@ -9,7 +9,7 @@ import ./document {
 }
 import ./input
 import ./migration { Migration }
-import ./pipeline { Job, depends_on }
+import ./pipeline { Step, depends_on }
 import ./retirement { depending_is_transitive }
 import ./rules
 import ./spelling

@@ -1,6 +1,6 @@
-// What the input file says, and what it means for a graph of jobs to say the same.
+// What the input file says, and what it means for a graph of steps to say the same.
 import json { Json }
-import ./pipeline { Job, Minutes, Pipeline, Priority }
+import ./pipeline { Step, Minutes, Pipeline, Priority }
 
 // Names are printed in the report, where a line break or an escape code could forge a line.
 pub type Name = Text
@@ -30,7 +30,7 @@ pub fn JobEntry.listed_producers(self) -> List<Name>? { try @files_from }
 // The graph has each of the entry's jobs and approvals, as it was written, and nothing else.
 pub spec fn describes(entry: PipelineEntry, pipeline: Pipeline) -> Bool {
   pipeline.name == entry.name
-    and has_the_entries(pipeline.jobs, entry)
+    and has_the_entries(pipeline.steps, entry)
     and names_the_retired(pipeline.retired, entry)
 }
 
@@ -42,48 +42,48 @@ pub spec fn names_the_retired(names: [Text], entry: PipelineEntry) -> Bool {
     and every approval in entry.approvals { not names.has(approval.name) }
 }
 
-pub spec fn has_the_entries(jobs: [Job], entry: PipelineEntry) -> Bool {
-  jobs.size == entry.jobs.size + entry.approvals.size
+pub spec fn has_the_entries(steps: [Step], entry: PipelineEntry) -> Bool {
+  steps.size == entry.jobs.size + entry.approvals.size
     and (every written in entry.jobs {
-      any job in jobs { is_that_job(job, written, jobs) }
+      any step in steps { is_that_job(step, written, steps) }
     })
     and (every written in entry.approvals {
-      any job in jobs { is_that_approval(job, written, jobs) }
+      any step in steps { is_that_approval(step, written, steps) }
     })
-    and every job in jobs {
-      (any written in entry.jobs { is_that_job(job, written, jobs) })
-        or any written in entry.approvals { is_that_approval(job, written, jobs) }
+    and every step in steps {
+      (any written in entry.jobs { is_that_job(step, written, steps) })
+        or any written in entry.approvals { is_that_approval(step, written, steps) }
     }
 }
 
-pub spec fn is_that_job(job: Job, written: JobEntry, jobs: [Job]) -> Bool {
-  not job.is_approval
-    and job.name == written.name
-    and job.minutes == written.minutes
-    and job.priority == written.priority
-    and are_ids_of(job.needs, written.needs, jobs)
-    and are_same_names(job.environments, written.exclusive)
-    and are_same_names(job.produces, written.produces)
-    and are_ids_of(job.files_from, written.listed_producers() else written.needs, jobs)
-    and job.omits_files_from == (written.listed_producers() is none)
+pub spec fn is_that_job(step: Step, written: JobEntry, steps: [Step]) -> Bool {
+  not step.is_approval
+    and step.name == written.name
+    and step.minutes == written.minutes
+    and step.priority == written.priority
+    and are_ids_of(step.needs, written.needs, steps)
+    and are_same_names(step.environments, written.exclusive)
+    and are_same_names(step.produces, written.produces)
+    and are_ids_of(step.files_from, written.listed_producers() else written.needs, steps)
+    and step.omits_files_from == (written.listed_producers() is none)
 }
 
-pub spec fn is_that_approval(job: Job, written: ApprovalEntry, jobs: [Job]) -> Bool {
-  job.is_approval
-    and job.name == written.name
-    and job.minutes == written.minutes
-    and job.priority is none
-    and are_ids_of(job.needs, written.needs, jobs)
-    and job.environments.is_empty()
-    and job.files_from.is_empty()
+pub spec fn is_that_approval(step: Step, written: ApprovalEntry, steps: [Step]) -> Bool {
+  step.is_approval
+    and step.name == written.name
+    and step.minutes == written.minutes
+    and step.priority is none
+    and are_ids_of(step.needs, written.needs, steps)
+    and step.environments.is_empty()
+    and step.files_from.is_empty()
 }
 
-pub spec fn are_ids_of(ids: [Size], names: [Name], jobs: [Job]) -> Bool {
+pub spec fn are_ids_of(ids: [Size], names: [Name], steps: [Step]) -> Bool {
   (every id in ids {
-    id < jobs.size and any name in names { jobs[id].name == name }
+    id < steps.size and any name in names { steps[id].name == name }
   })
     and every name in names {
-      any id in ids { jobs[id].name == name }
+      any id in ids { steps[id].name == name }
     }
 }
 

@@ -7,7 +7,7 @@ import ./document {
   ApprovalEntry, InputDocument, JobEntry, Name, PipelineEntry, are_ids_of, are_same_names,
   describes, has_the_entries, is_that_approval, is_that_job, names_the_retired,
 }
-import ./pipeline { Job, Pipeline, RetiredProducer, UnrelatedProducer }
+import ./pipeline { Step, Pipeline, RetiredProducer, UnrelatedProducer }
 import ./spelling
 
 pub data Invalid { message: Text }
@@ -85,11 +85,11 @@ fn resolve(written: PipelineEntry) -> Pipeline {
   approval_names = Set.of(written.approvals.map(approval => approval.name))
   unordered = written.jobs + written.approvals.map(approval => as_job(approval))
   entries = in_dependency_order(unordered)
-  jobs = to_jobs(entries, approval_names)
-  proof graph_has_the_entries(written, unordered, entries, approval_names, jobs)
+  steps = to_steps(entries, approval_names)
+  proof graph_has_the_entries(written, unordered, entries, approval_names, steps)
   proof only_the_retired_are_named(written, unordered, retired)
 
-  Pipeline(written.name, jobs, retired) catch e {
+  Pipeline(written.name, steps, retired) catch e {
     message = match e {
       UnrelatedProducer(link) =>
         "\"{link.job}\" takes files from \"{link.producer}\", but doesn't depend on it"
@@ -101,7 +101,7 @@ fn resolve(written: PipelineEntry) -> Pipeline {
   }
 }
 
-fn to_jobs(entries: [JobEntry], approval_names: Set<Name>) -> List<Job> {
+fn to_steps(entries: [JobEntry], approval_names: Set<Name>) -> List<Step> {
   claim are_made_from(result, entries, approval_names)
 
   var ids = Map<Text, Size>()
@@ -111,7 +111,7 @@ fn to_jobs(entries: [JobEntry], approval_names: Set<Name>) -> List<Job> {
     ids[entry.name] = id
   }
 
-  entries.map(entry => Job {
+  entries.map(entry => Step {
     name: entry.name,
     minutes: entry.minutes,
     is_approval: approval_names.has(entry.name),
@@ -203,7 +203,7 @@ fn in_dependency_order(entries: [JobEntry]) -> List<JobEntry> {
 
   match graph.dependency_order(names, edges) {
     :sorted(order) => {
-      // The library makes no claim about its order, so this checks that no job was lost.
+      // The library makes no claim about its order, so this checks that no step was lost.
       ordered = Set.of(order)
       if order.size != names.size or not names.all(name => ordered.has(name)) {
         panic("the order has each name once")

@@ -1,6 +1,6 @@
 fn document(members: Str) -> Text { `{"pipelines": [{"name": "shop", ` + members + `}]}` }
 
-fn jobs_of(members: Str) -> List<Job> { read_pipelines(document(members))[0].jobs }
+fn steps_of(members: Str) -> List<Step> { read_pipelines(document(members))[0].steps }
 
 fn refusal(source: Str) -> Text {
   _ = read_pipelines(source) catch e { return e.message }
@@ -10,16 +10,16 @@ fn refusal(source: Str) -> Text {
 fn refusal_of_jobs(jobs: Str) -> Text { refusal(document(`"jobs": [` + jobs + `]`)) }
 
 test "jobs and approvals are put after what they need" {
-  jobs = jobs_of(
+  steps = steps_of(
     `"jobs": [{"name": "deploy", "minutes": 5, "needs": ["ok", "ok"], "exclusive": ["live"]},`
       + `{"name": "build", "minutes": 9}],`
       + `"approvals": [{"name": "ok", "minutes": 30, "needs": ["build"]}]`
   )
 
-  expect jobs == [
-    Job { name: "build", minutes: 9, omits_files_from: true },
-    Job { name: "ok", minutes: 30, is_approval: true, needs: [0] },
-    Job {
+  expect steps == [
+    Step { name: "build", minutes: 9, omits_files_from: true },
+    Step { name: "ok", minutes: 30, is_approval: true, needs: [0] },
+    Step {
       name: "deploy",
       minutes: 5,
       needs: [1],
@@ -31,15 +31,15 @@ test "jobs and approvals are put after what they need" {
 }
 
 test "a job keeps all its needs, even if the approval is the last of many" {
-  jobs = jobs_of(
+  steps = steps_of(
     `"jobs": [{"name": "a", "minutes": 1}, {"name": "b", "minutes": 1},`
       + `{"name": "c", "minutes": 1},`
       + `{"name": "deploy", "minutes": 5, "needs": ["a", "b", "c", "ok"]}],`
       + `"approvals": [{"name": "ok", "minutes": 30}]`
   )
 
-  expect jobs.map(job => job.name).join(" ") == "a b c ok deploy"
-  expect jobs[4].needs == [0, 1, 2, 3]
+  expect steps.map(step => step.name).join(" ") == "a b c ok deploy"
+  expect steps[4].needs == [0, 1, 2, 3]
 }
 
 test "a graph that couldn't have run is refused" {
@@ -71,17 +71,17 @@ test "a field that's misspelled, missing or out of range is refused" {
 }
 
 test "a job takes files from what it needs, unless it names its producers" {
-  jobs = jobs_of(
+  steps = steps_of(
     `"jobs": [{"name": "build", "minutes": 1, "produces": ["app", "app"]},`
       + `{"name": "test", "minutes": 1, "needs": ["build"]},`
       + `{"name": "deploy", "minutes": 1, "needs": ["test"], "files_from": ["build"]},`
       + `{"name": "notify", "minutes": 1, "needs": ["build"], "files_from": []}]`
   )
 
-  expect jobs[0].produces == ["app"]
-  expect jobs[1].files_from == [0]
-  expect jobs[2].files_from == [0]
-  expect jobs[3].files_from.is_empty()
+  expect steps[0].produces == ["app"]
+  expect steps[1].files_from == [0]
+  expect steps[2].files_from == [0]
+  expect steps[3].files_from.is_empty()
 }
 
 test "files can only come from a job that's sure to have finished" {
@@ -159,12 +159,12 @@ fn refusal_of_priority(value: Str) -> Text {
 }
 
 test "a job may have a priority from 1 to 99" {
-  jobs = jobs_of(
+  steps = steps_of(
     `"jobs": [{"name": "a", "minutes": 1, "priority": 1}, {"name": "b", "minutes": 1},`
       + `{"name": "c", "minutes": 1, "priority": 99}, {"name": "d", "minutes": 1, "priority": 99}]`
   )
 
-  expect jobs.map(job => job.priority) == [1, none, 99, 99]
+  expect steps.map(step => step.priority) == [1, none, 99, 99]
 }
 
 test "any other priority is refused as bad minutes are" {
@@ -201,7 +201,7 @@ test "an approval can't have a priority" {
 
 test "a null files_from counts as left out, though a null priority doesn't" {
   start = `"jobs": [{"name": "a", "minutes": 1}, {"name": "b", "minutes": 1, "needs": ["a"]`
-  expect jobs_of(start + `, "files_from": null}]`) == jobs_of(start + `}]`)
+  expect steps_of(start + `, "files_from": null}]`) == steps_of(start + `}]`)
 }
 
 test "retired jobs are listed in the input's order, and false is the same as leaving it out" {

@@ -2,7 +2,7 @@
 part proofs/missing_files
 
 import ./migration { Migration }
-import ./pipeline { Job, Pipeline, depends_on }
+import ./pipeline { Step, Pipeline, depends_on }
 import ./rules
 import ./staged { Stage }
 import ./transfers { File, is_produced_by_any }
@@ -12,47 +12,47 @@ pub data Hint { job: Size, producers: List<Size> }
 
 spec fn is_right(hint: Hint, migration: Migration) -> Bool {
   is_left_without_files(hint.job, migration) and every other: Size {
-    hint.producers.has(other) == is_upstream_producer(other, hint.job, migration.remaining.jobs)
+    hint.producers.has(other) == is_upstream_producer(other, hint.job, migration.remaining.steps)
   }
 }
 
 spec fn is_left_without_files(id: Int, migration: Migration) -> Bool {
-  jobs = migration.remaining.jobs
+  steps = migration.remaining.steps
   is_empty_handed(id, migration)
-    and any other in 0..jobs.size { is_upstream_producer(other, id, jobs) }
+    and any other in 0..steps.size { is_upstream_producer(other, id, steps) }
 }
 
 spec fn is_empty_handed(id: Int, migration: Migration) -> Bool {
-  jobs = migration.remaining.jobs
-  0 <= id < jobs.size
-    and not jobs[id].is_approval
-    and jobs[id].omits_files_from
-    and needs_an_approval(migration.old_ids[id], migration.before.jobs)
-    and receives_nothing(jobs[id], migration.after.stages)
+  steps = migration.remaining.steps
+  0 <= id < steps.size
+    and not steps[id].is_approval
+    and steps[id].omits_files_from
+    and needs_an_approval(migration.old_ids[id], migration.before.steps)
+    and receives_nothing(steps[id], migration.after.stages)
 }
 
-spec fn needs_an_approval(id: Size, jobs: [Job]) -> Bool {
-  id < jobs.size and any need in jobs[id].needs { need < jobs.size and jobs[need].is_approval }
+spec fn needs_an_approval(id: Size, steps: [Step]) -> Bool {
+  id < steps.size and any need in steps[id].needs { need < steps.size and steps[need].is_approval }
 }
 
 // This goes by the stages that are written, and not by what the graph says a job should receive.
-spec fn receives_nothing(job: Job, stages: [Stage]) -> Bool {
+spec fn receives_nothing(step: Step, stages: [Stage]) -> Bool {
   every stage in stages {
     every written in stage.jobs {
-      if written.name == job.name { written.receives.is_empty() }
+      if written.name == step.name { written.receives.is_empty() }
     }
   }
 }
 
-spec fn is_upstream_producer(other: Int, id: Int, jobs: [Job]) -> Bool {
-  0 <= other < jobs.size and depends_on(jobs, id, other) and jobs[other].produces.size > 0
+spec fn is_upstream_producer(other: Int, id: Int, steps: [Step]) -> Bool {
+  0 <= other < steps.size and depends_on(steps, id, other) and steps[other].produces.size > 0
 }
 
 // The hints, and the producers in each, are in the schedule's order.
 pub fn hints(migration: Migration) -> List<Hint> {
-  spec jobs = migration.remaining.jobs
+  spec steps = migration.remaining.steps
   claim every hint in result { is_right(hint, migration) }
-  claim every id in 0..jobs.size {
+  claim every id in 0..steps.size {
     if is_left_without_files(id, migration) {
       any hint in result { hint.job == id }
     }
@@ -69,7 +69,7 @@ pub fn hints(migration: Migration) -> List<Hint> {
 
     if not gets_nothing_after_approval(migration, id) { continue }
     producers = upstream_producers(migration.remaining, id, in_order)
-    prove if producers.size > 0 { is_upstream_producer(producers[0], id, jobs) }
+    prove if producers.size > 0 { is_upstream_producer(producers[0], id, steps) }
     if not producers.is_empty() { found.push(Hint { job: id, producers }) }
   }
 
@@ -77,28 +77,28 @@ pub fn hints(migration: Migration) -> List<Hint> {
 }
 
 fn gets_nothing_after_approval(migration: Migration, id: Size) -> Bool {
-  require id < migration.remaining.jobs.size
+  require id < migration.remaining.steps.size
   claim result == is_empty_handed(id, migration)
 
-  jobs = migration.remaining.jobs
-  job = jobs[id]
-  if job.is_approval { return false }
+  steps = migration.remaining.steps
+  step = steps[id]
+  if step.is_approval { return false }
 
   proof receives_what_is_produced(migration, id)
 
   // Only the old graph tells a job's own needs from those that it had by way of retired jobs.
-  old_jobs = migration.before.jobs
-  job.omits_files_from
-    and old_jobs[migration.old_ids[id]].needs.any(need => old_jobs[need].is_approval)
-    and job.files_from.all(source => jobs[source].produces.is_empty())
+  old_steps = migration.before.steps
+  step.omits_files_from
+    and old_steps[migration.old_ids[id]].needs.any(need => old_steps[need].is_approval)
+    and step.files_from.all(source => steps[source].produces.is_empty())
 }
 
 fn upstream_producers(pipeline: Pipeline, id: Size, candidates: [Size]) -> List<Size> {
   claim every other: Size {
-    result.has(other) == (candidates.has(other) and is_upstream_producer(other, id, pipeline.jobs))
+    result.has(other) == (candidates.has(other) and is_upstream_producer(other, id, pipeline.steps))
   }
 
   candidates.filter(other => {
-    not pipeline.jobs[other].produces.is_empty() and pipeline.waits_for(id, other)
+    not pipeline.steps[other].produces.is_empty() and pipeline.waits_for(id, other)
   })
 }

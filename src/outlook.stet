@@ -1,10 +1,10 @@
-// A lower bound on how long the jobs that aren't in a stage yet will take, to guide the search.
+// A lower bound on how long the steps that aren't in a stage yet will take, to guide the search.
 //
-// The jobs of one chain, or of one environment, all need different stages. So a plan's longest
-// stage is at least as long as their longest job, its second longest as their second, and so on. A
+// The steps of one chain, or of one environment, all need different stages. So a plan's longest
+// stage is at least as long as their longest step, its second longest as their second, and so on. A
 // profile lists such minimums, longest first.
 import bitset { BitSet }
-import ./pipeline { Job, Minutes }
+import ./pipeline { Step, Minutes }
 
 type Profile = List<Int>
 
@@ -12,32 +12,32 @@ type Profile = List<Int>
 data User { id: Size, minutes: Minutes, environments: List<u32> }
 
 pub type Outlook {
-  profiles: List<Profile>,  // These cover all the chains that begin at each job.
+  profiles: List<Profile>,  // These cover all the chains that begin at each step.
   users: List<User>,        // The longest is first.
   environment_count: Size,
 }
 
-// The bound leaves out the `ignored` jobs, and so any chain that passes through one is cut there.
-pub fn Outlook.new(jobs: [Job], ignored: BitSet = BitSet()) -> Outlook {
-  var profiles = List<Profile>.filled(jobs.size, [])
+// The bound leaves out the `ignored` steps, and so any chain that passes through one is cut there.
+pub fn Outlook.new(steps: [Step], ignored: BitSet = BitSet()) -> Outlook {
+  var profiles = List<Profile>.filled(steps.size, [])
   var users = Map<Text, List<Size>>()
-  for id, job in reverse jobs {
+  for id, step in reverse steps {
     if ignored.has(id) { continue }
-    at = profiles[id].partition_point(minutes => minutes >= job.minutes)
-    profiles[id].insert(at, job.minutes)
+    at = profiles[id].partition_point(minutes => minutes >= step.minutes)
+    profiles[id].insert(at, step.minutes)
     profile = profiles[id]
-    for need in job.needs { raise(edit profiles[need], profile) }
-    for environment in job.environments { users.get_or_insert(environment, []).push(id) }
+    for need in step.needs { raise(edit profiles[need], profile) }
+    for environment in step.environments { users.get_or_insert(environment, []).push(id) }
   }
 
   // Environments that have the same jobs say the same, so one of them will do.
   groups = Set.of(users.values()).keys()
-  Outlook { profiles, users: longest_first(jobs, groups), environment_count: groups.size }
+  Outlook { profiles, users: longest_first(steps, groups), environment_count: groups.size }
 }
 
-fn longest_first(jobs: [Job], groups: [List<Size>]) -> List<User> {
+fn longest_first(steps: [Step], groups: [List<Size>]) -> List<User> {
   var users =
-    List.filled_by(jobs.size, id => { User { id, minutes: jobs[id].minutes, environments: [] } })
+    List.filled_by(steps.size, id => { User { id, minutes: steps[id].minutes, environments: [] } })
 
   for number, ids in groups {
     for id in ids { users[id].environments.push(u32(number)) }
@@ -48,10 +48,10 @@ fn longest_first(jobs: [Job], groups: [List<Size>]) -> List<User> {
   users
 }
 
-// The least time from the start of this job's stage until all that depends on it has ended.
+// The least time from the start of this step's stage until all that depends on it has ended.
 pub fn Outlook.minutes_from(self, id: Size) -> Int { @profiles[id].sum() }
 
-// `ready` has the jobs that aren't placed, but whose needs all are.
+// `ready` has the steps that aren't placed, but whose needs all are.
 pub fn Outlook.minutes_left(self, placed: BitSet, ready: [Size]) -> Int {
   var profile: Profile = []
   for id in ready { raise(edit profile, @profiles[id]) }

@@ -1,11 +1,11 @@
-// A pipeline as the old service runs it: a graph of jobs. A job's id is its position in the list.
+// A pipeline as the old service runs it: a graph of steps. A step's id is its position in the list.
 import bitset { BitSet }
 
 pub type Minutes = u32
 pub type Priority = Int where 1 <= it <= 99  // The most important is 1.
 
-// An approval is a job that a person does. It guards everything that depends on it.
-pub data Job {
+// A step is a job or an approval. A person gives an approval, which guards all that depends on it.
+pub data Step {
   name: Text,
   minutes: Minutes,
   is_approval: Bool = false,
@@ -17,25 +17,25 @@ pub data Job {
   omits_files_from: Bool = false,  // If the input leaves `files_from` out, that copies `needs`.
 } where not is_approval or (produces.is_empty() and files_from.is_empty())
 
-// The lowest priority number among a job and those that depend on it, or else `unranked`.
+// The lowest priority number among a step and those that depend on it, or else `unranked`.
 pub type Rank = Int where 1 <= it <= unranked
 pub const unranked = 100
 
 pub type Pipeline {
   pub readonly name: Text,
-  pub readonly jobs: List<Job>,
+  pub readonly steps: List<Step>,
   pub readonly retired: List<Text>,  // These jobs only serve the old service. In the input's order.
   pub readonly ranks: List<Rank>,
   pub readonly upstream: List<BitSet>,
   pub readonly rivals: List<BitSet>,  // A job with any environment is among its own rivals.
 }
-  claim needs_come_first(@jobs)
-  claim names_differ(@jobs)
-  claim files_come_from_upstream(@jobs)
-  claim retiring_loses_no_file(@jobs, @retired)
-  claim @upstream.size == @jobs.size and lists_dependencies(@upstream, @jobs)
-  claim lists_rivals(@rivals, @jobs)
-  claim @ranks.size == @jobs.size and every id, rank in @ranks { is_rank(rank, id, @jobs) }
+  claim needs_come_first(@steps)
+  claim names_differ(@steps)
+  claim files_come_from_upstream(@steps)
+  claim retiring_loses_no_file(@steps, @retired)
+  claim @upstream.size == @steps.size and lists_dependencies(@upstream, @steps)
+  claim lists_rivals(@rivals, @steps)
+  claim @ranks.size == @steps.size and every id, rank in @ranks { is_rank(rank, id, @steps) }
 
 // The job doesn't wait for this producer, so even the old service couldn't promise it the files.
 pub data UnrelatedProducer { job: Text, producer: Text }
@@ -43,131 +43,131 @@ pub data UnrelatedProducer { job: Text, producer: Text }
 // The job remains, but would lose the files that it gets from this producer.
 pub data RetiredProducer { job: Text, producer: Text }
 
-pub spec fn needs_come_first(jobs: [Job]) -> Bool {
-  every id, job in jobs {
-    every need in job.needs { need < id }
+pub spec fn needs_come_first(steps: [Step]) -> Bool {
+  every id, step in steps {
+    every need in step.needs { need < id }
   }
 }
 
-pub spec fn names_differ(jobs: [Job]) -> Bool {
-  every id, job in jobs {
-    every other in 0..id { jobs[other].name != job.name }
+pub spec fn names_differ(steps: [Step]) -> Bool {
+  every id, step in steps {
+    every other in 0..id { steps[other].name != step.name }
   }
 }
 
-pub spec fn files_come_from_upstream(jobs: [Job]) -> Bool {
-  every id, job in jobs {
-    every producer in job.files_from { producer < id and depends_on(jobs, id, producer) }
+pub spec fn files_come_from_upstream(steps: [Step]) -> Bool {
+  every id, step in steps {
+    every producer in step.files_from { producer < id and depends_on(steps, id, producer) }
   }
 }
 
-pub spec fn retiring_loses_no_file(jobs: [Job], retired: [Text]) -> Bool {
-  every job in jobs {
-    retired.has(job.name) or every id in job.files_from {
-      id < jobs.size and (jobs[id].produces.is_empty() or not retired.has(jobs[id].name))
+pub spec fn retiring_loses_no_file(steps: [Step], retired: [Text]) -> Bool {
+  every step in steps {
+    retired.has(step.name) or every id in step.files_from {
+      id < steps.size and (steps[id].produces.is_empty() or not retired.has(steps[id].name))
     }
   }
 }
 
 pub fn Pipeline.new(
   take name: Text,
-  take jobs: List<Job>,
+  take steps: List<Step>,
   take retired: List<Text> = [],
 ) -> Pipeline {
-  require every id, job in jobs {
-    every need in job.needs { need < id }
+  require every id, step in steps {
+    every need in step.needs { need < id }
   }
 
-  require every id, job in jobs {
-    every other in 0..id { jobs[other].name != job.name }
+  require every id, step in steps {
+    every other in 0..id { steps[other].name != step.name }
   }
 
   claim if succeeds {
-    result.name == old name and result.jobs == old jobs and result.retired == old retired
+    result.name == old name and result.steps == old steps and result.retired == old retired
   }
 
-  upstream = find_upstream(jobs)
-  for id, job in jobs {
-    if job.files_from.first_where(other => other >= id or not upstream[id].has(other))
+  upstream = find_upstream(steps)
+  for id, step in steps {
+    if step.files_from.first_where(other => other >= id or not upstream[id].has(other))
         is some(other) {
-      fail UnrelatedProducer { job: job.name, producer: jobs[other].name }
+      fail UnrelatedProducer { job: step.name, producer: steps[other].name }
     }
   }
 
-  is_withdrawn = jobs.map(job => not job.produces.is_empty() and retired.has(job.name))
-  for job in jobs {
-    if retired.has(job.name) { continue }
-    if job.files_from.first_where(other => is_withdrawn[other]) is some(other) {
-      fail RetiredProducer { job: job.name, producer: jobs[other].name }
+  is_withdrawn = steps.map(step => not step.produces.is_empty() and retired.has(step.name))
+  for step in steps {
+    if retired.has(step.name) { continue }
+    if step.files_from.first_where(other => is_withdrawn[other]) is some(other) {
+      fail RetiredProducer { job: step.name, producer: steps[other].name }
     }
   }
 
   Pipeline {
     name,
-    ranks: find_ranks(jobs, upstream),
-    rivals: find_rivals(jobs),
-    jobs,
+    ranks: find_ranks(steps, upstream),
+    rivals: find_rivals(steps),
+    steps: steps,
     retired,
     upstream,
   }
 }
 
 pub fn Pipeline.has_priorities(self) -> Bool {
-  claim result == not has_no_priorities(@jobs)
+  claim result == not has_no_priorities(@steps)
 
-  @jobs.any(job => job.priority is not none)
+  @steps.any(step => step.priority is not none)
 }
 
 pub fn Pipeline.without_priorities(self) -> Pipeline {
-  Pipeline(@name, @jobs.map(job => Job { ..job, priority: none }), @retired) catch _ {
+  Pipeline(@name, @steps.map(step => Step { ..step, priority: none }), @retired) catch _ {
     panic("priorities have no bearing on where files come from")
   }
 }
 
-// Whether one job needs another, directly or through a chain of any length.
-pub spec fn depends_on(jobs: [Job], id: Int, other: Int) -> Bool {
+// Whether one step needs another, directly or through a chain of any length.
+pub spec fn depends_on(steps: [Step], id: Int, other: Int) -> Bool {
   decreases id
 
-  0 <= id < jobs.size and any need in jobs[id].needs {
-    need < id and (need == other or depends_on(jobs, need, other))
+  0 <= id < steps.size and any need in steps[id].needs {
+    need < id and (need == other or depends_on(steps, need, other))
   }
 }
 
 pub fn Pipeline.waits_for(self, id: Size, other: Size) -> Bool {
-  claim result == depends_on(@jobs, id, other)
+  claim result == depends_on(@steps, id, other)
 
   @upstream[id].has(other)
 }
 
-// Whether all of a job's needs are placed. `placed` has to have all that its own jobs depend on.
+// Whether all of a step's needs are placed. `placed` has to have all that its own steps depend on.
 pub fn Pipeline.is_ready(self, id: Size, placed: BitSet) -> Bool {
-  needs = @jobs[id].needs
+  needs = @steps[id].needs
 
-  // One retired job can pass on thousands of needs, and sets compare 64 jobs at a time.
+  // One retired job can pass on thousands of needs, and sets compare 64 steps at a time.
   if needs.size > 64 { return placed.has_all(@upstream[id]) }
 
   needs.all(need => placed.has(need))
 }
 
-spec fn lists_dependencies(upstream: [BitSet], jobs: [Job]) -> Bool {
+spec fn lists_dependencies(upstream: [BitSet], steps: [Step]) -> Bool {
   every id, set in upstream {
-    every other: Int { set.has(other) == depends_on(jobs, id, other) }
+    every other: Int { set.has(other) == depends_on(steps, id, other) }
   }
 }
 
-fn find_upstream(jobs: [Job]) -> List<BitSet> {
-  proved require needs_come_first(jobs)
-  claim result.size == jobs.size and lists_dependencies(result, jobs)
+fn find_upstream(steps: [Step]) -> List<BitSet> {
+  proved require needs_come_first(steps)
+  claim result.size == steps.size and lists_dependencies(result, steps)
 
   var upstream = List<BitSet>()
-  for id, job in jobs {
-    invariant upstream.size == id and lists_dependencies(upstream, jobs)
+  for id, step in steps {
+    invariant upstream.size == id and lists_dependencies(upstream, steps)
 
     var set = BitSet.new()
-    for at, need in job.needs {
+    for at, need in step.needs {
       invariant every other: Int {
         set.has(other)
-          == any seen in job.needs[..at] { seen == other or depends_on(jobs, seen, other) }
+          == any seen in step.needs[..at] { seen == other or depends_on(steps, seen, other) }
       }
 
       set.add(need)
@@ -180,31 +180,31 @@ fn find_upstream(jobs: [Job]) -> List<BitSet> {
   upstream
 }
 
-pub spec fn has_no_priorities(jobs: [Job]) -> Bool {
-  every job in jobs { job.priority is none }
+pub spec fn has_no_priorities(steps: [Step]) -> Bool {
+  every step in steps { step.priority is none }
 }
 
-// Whether a job is `other` itself, or something that `other` depends on.
-pub spec fn leads_to(jobs: [Job], id: Int, other: Int) -> Bool {
-  id == other or depends_on(jobs, other, id)
+// Whether a step is `other` itself, or something that `other` depends on.
+pub spec fn leads_to(steps: [Step], id: Int, other: Int) -> Bool {
+  id == other or depends_on(steps, other, id)
 }
 
-pub spec fn is_rank(rank: Int, id: Int, jobs: [Job]) -> Bool {
+pub spec fn is_rank(rank: Int, id: Int, steps: [Step]) -> Bool {
   (rank == unranked
-      or any other, job in jobs { job.priority == rank and leads_to(jobs, id, other) })
-    and every other, job in jobs {
-      if job.priority is some(number) and leads_to(jobs, id, other) { rank <= number }
+      or any other, step in steps { step.priority == rank and leads_to(steps, id, other) })
+    and every other, step in steps {
+      if step.priority is some(number) and leads_to(steps, id, other) { rank <= number }
     }
 }
 
-fn find_ranks(jobs: [Job], upstream: [BitSet]) -> List<Rank> {
-  proved require upstream.size == jobs.size and lists_dependencies(upstream, jobs)
-  claim result.size == jobs.size and every id, rank in result { is_rank(rank, id, jobs) }
+fn find_ranks(steps: [Step], upstream: [BitSet]) -> List<Rank> {
+  proved require upstream.size == steps.size and lists_dependencies(upstream, steps)
+  claim result.size == steps.size and every id, rank in result { is_rank(rank, id, steps) }
 
-  var ranks = List<Rank>.filled(jobs.size, unranked)
-  for other, job in jobs {
-    number = job.priority else continue
-    for id in 0..jobs.size {
+  var ranks = List<Rank>.filled(steps.size, unranked)
+  for other, step in steps {
+    number = step.priority else continue
+    for id in 0..steps.size {
       if number < ranks[id] and (id == other or upstream[other].has(id)) { ranks[id] = number }
     }
   }
@@ -212,23 +212,23 @@ fn find_ranks(jobs: [Job], upstream: [BitSet]) -> List<Rank> {
   ranks
 }
 
-pub spec fn are_rivals(a: Job, b: Job) -> Bool {
+pub spec fn are_rivals(a: Step, b: Step) -> Bool {
   any environment in a.environments { b.environments.has(environment) }
 }
 
-spec fn lists_rivals(rivals: [BitSet], jobs: [Job]) -> Bool {
-  rivals.size == jobs.size and every id, set in rivals {
-    every other, job in jobs { set.has(other) == are_rivals(jobs[id], job) }
+spec fn lists_rivals(rivals: [BitSet], steps: [Step]) -> Bool {
+  rivals.size == steps.size and every id, set in rivals {
+    every other, step in steps { set.has(other) == are_rivals(steps[id], step) }
   }
 }
 
 // A job may lock hundreds of environments, so their names are looked up once, here, and not for
 // each pair of jobs.
-fn find_rivals(jobs: [Job]) -> List<BitSet> {
-  claim lists_rivals(result, jobs)
+fn find_rivals(steps: [Step]) -> List<BitSet> {
+  claim lists_rivals(result, steps)
 
-  users = find_users(jobs)
-  jobs.map(job => users_of_any(job.environments, users))
+  users = find_users(steps)
+  steps.map(step => users_of_any(step.environments, users))
 }
 
 // Each environment's jobs.
@@ -238,19 +238,19 @@ spec fn is_listed(id: Int, environment: Text, users: Users) -> Bool {
   users.get(environment) is some(set) and set.has(id)
 }
 
-fn find_users(jobs: [Job]) -> Users {
+fn find_users(steps: [Step]) -> Users {
   claim every name: Text {
-    every id, job in jobs { is_listed(id, name, result) == job.environments.has(name) }
+    every id, step in steps { is_listed(id, name, result) == step.environments.has(name) }
   }
 
   var users: Users = Map()
-  for id, job in jobs {
-    for at, environment in job.environments {
+  for id, step in steps {
+    for at, environment in step.environments {
       invariant every name: Text {
-        every other, user in jobs {
+        every other, user in steps {
           is_listed(other, name, users)
             == ((other < id and user.environments.has(name))
-              or (other == id and job.environments[..at].has(name)))
+              or (other == id and step.environments[..at].has(name)))
         }
       }
 

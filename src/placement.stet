@@ -1,75 +1,77 @@
-// Assigns jobs to stages. An assignment, `stage_of`, lists each job's stage, counting from 0.
+// Assigns steps to stages. An assignment, `stage_of`, lists each step's stage, counting from 0.
 part proofs/placement
 
-import ./pipeline { Job, Pipeline, are_rivals, depends_on, unranked }
+import ./pipeline { Step, Pipeline, are_rivals, depends_on, unranked }
 
-pub spec fn follows_needs(jobs: [Job], stage_of: [Size]) -> Bool {
-  stage_of.size == jobs.size and every id, job in jobs {
-    every need in job.needs { need < id and stage_of[need] < stage_of[id] }
+pub spec fn follows_needs(steps: [Step], stage_of: [Size]) -> Bool {
+  stage_of.size == steps.size and every id, step in steps {
+    every need in step.needs { need < id and stage_of[need] < stage_of[id] }
   }
 }
 
-pub spec fn separates_rivals(jobs: [Job], stage_of: [Size]) -> Bool {
-  stage_of.size == jobs.size and every id, job in jobs {
+pub spec fn separates_rivals(steps: [Step], stage_of: [Size]) -> Bool {
+  stage_of.size == steps.size and every id, step in steps {
     every other in 0..id {
-      if are_rivals(job, jobs[other]) { stage_of[other] != stage_of[id] }
+      if are_rivals(step, steps[other]) { stage_of[other] != stage_of[id] }
     }
   }
 }
 
-pub spec fn is_safe(jobs: [Job], stage_of: [Size]) -> Bool {
-  follows_needs(jobs, stage_of) and separates_rivals(jobs, stage_of)
+pub spec fn is_safe(steps: [Step], stage_of: [Size]) -> Bool {
+  follows_needs(steps, stage_of) and separates_rivals(steps, stage_of)
 }
 
-// Only jobs of rank N or lower are in an earlier stage than a job of priority N.
+// Only steps of rank N or lower are in an earlier stage than a job of priority N.
 pub spec fn respects_priorities(pipeline: Pipeline, stage_of: [Size]) -> Bool {
-  stage_of.size == pipeline.jobs.size and every id, rank in pipeline.ranks {
-    every other, job in pipeline.jobs {
-      if job.priority is some(number) and stage_of[id] < stage_of[other] { rank <= number }
+  stage_of.size == pipeline.steps.size and every id, rank in pipeline.ranks {
+    every other, step in pipeline.steps {
+      if step.priority is some(number) and stage_of[id] < stage_of[other] { rank <= number }
     }
   }
 }
 
-// Jobs take turns by rank, and then in the list's order.
+// Steps take turns by rank, and then in the list's order.
 pub spec fn goes_before(pipeline: Pipeline, other: Int, rank: Int, id: Int) -> Bool {
   pipeline.ranks.get(other) is some(own) and (own < rank or (own == rank and other < id))
 }
 
-// The job needs one that's in this stage or a later one, has a rival in it whose turn came first,
+// The step needs one that's in this stage or a later one, has a rival in it whose turn came first,
 // or would come before a job whose priority number is below its rank.
 pub spec fn is_closed_to(pipeline: Pipeline, id: Int, at: Int, stage_of: [Size]) -> Bool {
-  jobs = pipeline.jobs
-  stage_of.size == jobs.size and pipeline.ranks.get(id) is some(rank) and any other, job in jobs {
-    (stage_of[other] >= at and jobs[id].needs.has(other))
-      or (stage_of[other] == at
-        and are_rivals(jobs[id], job)
-        and goes_before(pipeline, other, rank, id))
-      or (stage_of[other] > at and job.priority is some(number) and number < rank)
-  }
+  steps = pipeline.steps
+  stage_of.size == steps.size
+    and pipeline.ranks.get(id) is some(rank)
+    and any other, step in steps {
+      (stage_of[other] >= at and steps[id].needs.has(other))
+        or (stage_of[other] == at
+          and are_rivals(steps[id], step)
+          and goes_before(pipeline, other, rank, id))
+        or (stage_of[other] > at and step.priority is some(number) and number < rank)
+    }
 }
 
-// The job is in the first stage that's open to it, counting from `wish`.
+// The step is in the first stage that's open to it, counting from `wish`.
 pub spec fn is_first_open(pipeline: Pipeline, id: Int, wish: Int, stage_of: [Size]) -> Bool {
   stage_of.get(id) is some(stage)
     and not is_closed_to(pipeline, id, stage, stage_of)
     and every at in wish..stage { is_closed_to(pipeline, id, at, stage_of) }
 }
 
-// No job could go in an earlier stage, given where those whose turns came first are.
+// No step could go in an earlier stage, given where those whose turns came first are.
 pub spec fn is_earliest(pipeline: Pipeline, stage_of: [Size]) -> Bool {
-  every id in 0..pipeline.jobs.size { is_first_open(pipeline, id, 0, stage_of) }
+  every id in 0..pipeline.steps.size { is_first_open(pipeline, id, 0, stage_of) }
 }
 
-// Puts each job in the first safe stage that isn't before the one wished for it. The result is safe
-// whatever the wishes are, so the code that chooses them needn't be trusted.
+// Puts each step in the first safe stage that isn't before the one wished for it. The result is
+// safe whatever the wishes are, so the code that chooses them needn't be trusted.
 pub fn place(pipeline: Pipeline, wishes: [Size]) -> List<Size> {
-  require wishes.size == pipeline.jobs.size
-  claim is_safe(pipeline.jobs, result) and respects_priorities(pipeline, result)
+  require wishes.size == pipeline.steps.size
+  claim is_safe(pipeline.steps, result) and respects_priorities(pipeline, result)
   claim every id, wish in wishes { is_first_open(pipeline, id, wish, result) }
 
   var stage_of = List<Size>.filled(wishes.size, 0)
   for rank in 1..unranked + 1 {
-    // A job never moves once it's placed, so the jobs whose turns are over stay settled.
+    // A step never moves once it's placed, so the steps whose turns are over stay settled.
     invariant are_settled(pipeline, rank, 0, wishes, stage_of)
 
     for id, wish in wishes {
@@ -86,10 +88,10 @@ pub fn place(pipeline: Pipeline, wishes: [Size]) -> List<Size> {
 }
 
 pub fn place_earliest(pipeline: Pipeline) -> List<Size> {
-  claim is_safe(pipeline.jobs, result) and respects_priorities(pipeline, result)
+  claim is_safe(pipeline.steps, result) and respects_priorities(pipeline, result)
   claim is_earliest(pipeline, result)
 
-  place(pipeline, List.filled(pipeline.jobs.size, 0))
+  place(pipeline, List.filled(pipeline.steps.size, 0))
 }
 
 pub fn stage_count(stage_of: [Size]) -> Size {
@@ -98,25 +100,25 @@ pub fn stage_count(stage_of: [Size]) -> Size {
   if stage_of.max() is some(last) { last + 1 } else { 0 }
 }
 
-// This only reads the stages of the jobs whose turns came before this one's.
+// This only reads the stages of the steps whose turns came before this one's.
 fn first_safe_stage(pipeline: Pipeline, id: Size, wish: Size, stage_of: [Size]) -> Size {
-  require stage_of.size == pipeline.jobs.size and id < stage_of.size
+  require stage_of.size == pipeline.steps.size and id < stage_of.size
   claim not is_closed_to(pipeline, id, result, stage_of)
   claim every at in wish..result { is_closed_to(pipeline, id, at, stage_of) }
 
-  jobs = pipeline.jobs
-  job = jobs[id]
+  steps = pipeline.steps
+  step = steps[id]
   rank = pipeline.ranks[id]
   var stage = wish, taken = Set<Size>()
-  for other, placed in jobs {
+  for other, placed in steps {
     invariant every seen in 0..other {
-      if are_rivals(job, jobs[seen]) and goes_before(pipeline, seen, rank, id) {
+      if are_rivals(step, steps[seen]) and goes_before(pipeline, seen, rank, id) {
         taken.has(stage_of[seen])
       }
     }
 
     invariant every seen in 0..other {
-      if jobs[seen].priority is some(number) and number < rank { stage_of[seen] <= stage }
+      if steps[seen].priority is some(number) and number < rank { stage_of[seen] <= stage }
     }
 
     invariant every at in taken { is_closed_to(pipeline, id, at, stage_of) }
@@ -127,30 +129,30 @@ fn first_safe_stage(pipeline: Pipeline, id: Size, wish: Size, stage_of: [Size]) 
   }
 
   spec after_priority_jobs = stage
-  for need in job.needs {
+  for need in step.needs {
     invariant stage >= after_priority_jobs
 
     stage = max(stage, stage_of[need] + 1)
   }
 
   spec after_needs = stage
-  prove every need in job.needs { stage_of[need] < after_needs }
+  prove every need in step.needs { stage_of[need] < after_needs }
   while taken.has(stage) { stage += 1 }
 
   stage
 }
 
 // An approval guards all that depends on it, however indirectly, so this is why none is escaped.
-pub proof fn dependencies_come_first(jobs: [Job], stage_of: [Size], id: Int, other: Int) {
-  require follows_needs(jobs, stage_of)
-  claim if depends_on(jobs, id, other) { 0 <= other < id and stage_of[other] < stage_of[id] }
+pub proof fn dependencies_come_first(steps: [Step], stage_of: [Size], id: Int, other: Int) {
+  require follows_needs(steps, stage_of)
+  claim if depends_on(steps, id, other) { 0 <= other < id and stage_of[other] < stage_of[id] }
   decreases id
 
-  if 0 <= id < jobs.size {
-    prove every need in jobs[id].needs {
-      if depends_on(jobs, need, other) { 0 <= other < need and stage_of[other] < stage_of[need] }
+  if 0 <= id < steps.size {
+    prove every need in steps[id].needs {
+      if depends_on(steps, need, other) { 0 <= other < need and stage_of[other] < stage_of[need] }
     } by {
-      dependencies_come_first(jobs, stage_of, need, other)
+      dependencies_come_first(steps, stage_of, need, other)
     }
   }
 }

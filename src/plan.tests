@@ -1,16 +1,16 @@
 import bitset { BitSet }
 import ./outlook { Outlook }
-import ./pipeline { Job }
+import ./pipeline { Step }
 import ./samples {
   crowded_pipeline, prioritized, random_pipeline, tight_pipeline, tricky_pipeline, wide_pipeline,
 }
 
 test "a slow job that nothing needs moves beside another slow one" {
   pipeline = Pipeline("shop", [
-    Job { name: "build", minutes: 2 },
-    Job { name: "audit", minutes: 20 },
-    Job { name: "test", minutes: 25, needs: [0] },
-    Job { name: "lint", minutes: 1 },
+    Step { name: "build", minutes: 2 },
+    Step { name: "audit", minutes: 20 },
+    Step { name: "test", minutes: 25, needs: [0] },
+    Step { name: "lint", minutes: 1 },
   ])
 
   expect choose_stages(pipeline) == [0, 1, 1, 0]
@@ -18,12 +18,12 @@ test "a slow job that nothing needs moves beside another slow one" {
 
 test "jobs move together when moving any one alone would save nothing" {
   pipeline = Pipeline("shop", [
-    Job { name: "build", minutes: 1 },
-    Job { name: "test", minutes: 20, needs: [0] },
-    Job { name: "deploy", minutes: 1, needs: [1] },
-    Job { name: "audit", minutes: 20 },
-    Job { name: "docs", minutes: 20 },
-    Job { name: "publish", minutes: 1, needs: [4] },
+    Step { name: "build", minutes: 1 },
+    Step { name: "test", minutes: 20, needs: [0] },
+    Step { name: "deploy", minutes: 1, needs: [1] },
+    Step { name: "audit", minutes: 20 },
+    Step { name: "docs", minutes: 20 },
+    Step { name: "publish", minutes: 1, needs: [4] },
   ])
 
   expect choose_stages(pipeline) == [0, 1, 2, 1, 1, 2]
@@ -31,10 +31,10 @@ test "jobs move together when moving any one alone would save nothing" {
 
 test "a stage is added if that saves time" {
   pipeline = Pipeline("shop", [
-    Job { name: "build", minutes: 1 },
-    Job { name: "test", minutes: 30, needs: [0] },
-    Job { name: "docs", minutes: 30 },
-    Job { name: "publish", minutes: 1, needs: [2] },
+    Step { name: "build", minutes: 1 },
+    Step { name: "test", minutes: 30, needs: [0] },
+    Step { name: "docs", minutes: 30 },
+    Step { name: "publish", minutes: 1, needs: [2] },
   ])
 
   expect choose_stages(pipeline) == [0, 1, 1, 2]
@@ -42,9 +42,9 @@ test "a stage is added if that saves time" {
 
 test "an environment goes first to the job that others are waiting for" {
   pipeline = Pipeline("shop", [
-    Job { name: "load-test", minutes: 10, environments: ["staging"] },
-    Job { name: "smoke-test", minutes: 10, environments: ["staging"] },
-    Job { name: "deploy", minutes: 10, needs: [1] },
+    Step { name: "load-test", minutes: 10, environments: ["staging"] },
+    Step { name: "smoke-test", minutes: 10, environments: ["staging"] },
+    Step { name: "deploy", minutes: 10, needs: [1] },
   ])
 
   expect choose_stages(pipeline) == [1, 0, 1]
@@ -53,32 +53,32 @@ test "an environment goes first to the job that others are waiting for" {
 // Giving prod to e, which is the more urgent, leaves f a stage of its own and takes 170 minutes.
 test "an environment goes to the less urgent job, if the other fits in a later stage" {
   pipeline = Pipeline("shop", [
-    Job { name: "a", minutes: 21, environments: ["prod"] },
-    Job { name: "b", minutes: 24, needs: [0], environments: ["staging"] },
-    Job { name: "c", minutes: 22, needs: [0], environments: ["prod", "db"] },
-    Job { name: "ok", minutes: 35, is_approval: true, needs: [1, 2] },
-    Job { name: "d", minutes: 58, needs: [3], environments: ["staging"] },
-    Job { name: "e", minutes: 34, needs: [1, 2], environments: ["prod", "db"] },
-    Job { name: "f", minutes: 32, environments: ["db", "prod", "staging"] },
+    Step { name: "a", minutes: 21, environments: ["prod"] },
+    Step { name: "b", minutes: 24, needs: [0], environments: ["staging"] },
+    Step { name: "c", minutes: 22, needs: [0], environments: ["prod", "db"] },
+    Step { name: "ok", minutes: 35, is_approval: true, needs: [1, 2] },
+    Step { name: "d", minutes: 58, needs: [3], environments: ["staging"] },
+    Step { name: "e", minutes: 34, needs: [1, 2], environments: ["prod", "db"] },
+    Step { name: "f", minutes: 32, environments: ["db", "prod", "staging"] },
   ])
 
   stage_of = choose_stages(pipeline)
   expect stage_of == [0, 1, 1, 2, 3, 3, 2]
-  expect timing.in_stages(pipeline.jobs, stage_of).total == 138
-  expect best_possible(pipeline.jobs) == time_and_waiting(pipeline, stage_of)
+  expect timing.in_stages(pipeline.steps, stage_of).total == 138
+  expect best_possible(pipeline.steps) == time_and_waiting(pipeline, stage_of)
 }
 
 test "a quick job gets a stage to itself, even if many slow ones could start with it" {
-  var jobs: List<Job> = [
-    Job { name: "build", minutes: 2 },
-    Job { name: "test", minutes: 90, needs: [0] },
+  var steps: List<Step> = [
+    Step { name: "build", minutes: 2 },
+    Step { name: "test", minutes: 90, needs: [0] },
   ]
 
   for minutes in 50..90 {
-    jobs.push(Job { name: "scan{minutes}", minutes: u32(minutes) })
+    steps.push(Step { name: "scan{minutes}", minutes: u32(minutes) })
   }
 
-  expect timing.stage_minutes(jobs, choose_stages(Pipeline("shop", jobs))) == [2, 90]
+  expect timing.stage_minutes(steps, choose_stages(Pipeline("shop", steps))) == [2, 90]
 }
 
 test "proposals are safe as they stand, and no stage is empty" (seed: u64, size: u8) {
@@ -90,20 +90,20 @@ test "proposals are safe as they stand, and no stage is empty" (seed: u64, size:
   expect stage_of.all(stage => stage == 0 or stage_of.has(stage - 1))
 }
 
-// Tries every set of ready jobs as the next stage after every set of jobs. Each set is a mask of
+// Tries every set of ready steps as the next stage after every set of steps. Each set is a mask of
 // bits. Returns the least total time, and the least waiting that a plan with that time can have.
-fn best_possible(jobs: [Job]) -> (Int, Int)? {
+fn best_possible(steps: [Step]) -> (Int, Int)? {
   // This has each set's length as a stage, or none if two of its jobs share an environment.
   var lengths: List<Int?> = [0]
-  for job in jobs {
-    rivals = mask_of(jobs, other => other.environments.any(name => job.environments.has(name)))
+  for step in steps {
+    rivals = mask_of(steps, other => other.environments.any(name => step.environments.has(name)))
     for set in 0..lengths.size {
-      length = lengths[set].map(minutes => max(minutes, job.minutes))
+      length = lengths[set].map(minutes => max(minutes, step.minutes))
       lengths.push(if (set & rivals) == 0 { length } else { none })
     }
   }
 
-  needs = jobs.map(job => Set.of(job.needs).keys().sum(need => 1 << need))
+  needs = steps.map(step => Set.of(step.needs).keys().sum(need => 1 << need))
   var best = List<(Int, Int)?>.filled(lengths.size, none)
   best[0] = (0, 0)
   for before in 0..best.size {
@@ -113,7 +113,7 @@ fn best_possible(jobs: [Job]) -> (Int, Int)? {
     while stage != 0 {
       if lengths[stage] is some(length) {
         done = before | stage
-        found = (so_far + length, waiting + length * (jobs.size - u64(done).count_ones()))
+        found = (so_far + length, waiting + length * (steps.size - u64(done).count_ones()))
         if found <= (best[done] else found) { best[done] = found }
       }
 
@@ -134,14 +134,14 @@ fn mask_of<T>(items: [T], is_in: fn(T) -> Bool) -> Int {
 }
 
 fn time_and_waiting(pipeline: Pipeline, stage_of: [Size]) -> (Int, Int) {
-  timeline = timing.in_stages(pipeline.jobs, stage_of)
+  timeline = timing.in_stages(pipeline.steps, stage_of)
   (timeline.total, timeline.starts.sum())
 }
 
 test "these small pipelines get the best possible time, and then the least waiting" {
   for seed in 0..200 {
     pipeline = random_pipeline(u64(seed), 8)
-    expect best_possible(pipeline.jobs) == time_and_waiting(pipeline, choose_stages(pipeline))
+    expect best_possible(pipeline.steps) == time_and_waiting(pipeline, choose_stages(pipeline))
   }
 }
 
@@ -151,7 +151,7 @@ test "small pipelines whose jobs compete for environments get the best possible 
   for seed in 0..1000 {
     pipeline = crowded_pipeline(u64(seed), 7)
     found = time_and_waiting(pipeline, choose_stages(pipeline))
-    if best_possible(pipeline.jobs) != found { missed.push(seed) }
+    if best_possible(pipeline.steps) != found { missed.push(seed) }
   }
 
   expect missed == []
@@ -168,7 +168,7 @@ test "pipelines of sixteen jobs get the best possible time" {
       random_pipeline(seed, 16),
     ] {
       (found, _) = time_and_waiting(pipeline, choose_stages(pipeline))
-      if best_possible(pipeline.jobs)?.0 != found { missed.push(seed) }
+      if best_possible(pipeline.steps)?.0 != found { missed.push(seed) }
     }
   }
 
@@ -177,7 +177,7 @@ test "pipelines of sixteen jobs get the best possible time" {
 
 test "the order of the input doesn't hide the best plan" (seed: u64) {
   pipeline = tricky_pipeline(seed, 0)
-  expect best_possible(pipeline.jobs) == time_and_waiting(pipeline, choose_stages(pipeline))
+  expect best_possible(pipeline.steps) == time_and_waiting(pipeline, choose_stages(pipeline))
 }
 
 test "these tight pipelines of 17 to 24 jobs get the best possible time too" {
@@ -188,7 +188,7 @@ test "these tight pipelines of 17 to 24 jobs get the best possible time too" {
 
     // The first five jobs are a chain, which no plan can be quicker than.
     (found, _) = time_and_waiting(pipeline, choose_stages(pipeline))
-    if found != pipeline.jobs[..5].sum(job => Int(job.minutes)) { missed.push(seed) }
+    if found != pipeline.steps[..5].sum(step => Int(step.minutes)) { missed.push(seed) }
   }
 
   expect missed == []
@@ -218,10 +218,10 @@ test "with too many ready jobs to try them all, the time is within 5% of the bes
 }
 
 test "the search's lower bound is never above the best possible time" (seed: u64) {
-  jobs = crowded_pipeline(seed, 7).jobs
-  ready = List.filled_by(jobs.size, id => Size(id)).filter(id => jobs[id].needs.is_empty())
-  (best, _) = best_possible(jobs) else panic("every pipeline has a plan")
-  expect Outlook(jobs).minutes_left(BitSet(), ready) <= best
+  steps = crowded_pipeline(seed, 7).steps
+  ready = List.filled_by(steps.size, id => Size(id)).filter(id => steps[id].needs.is_empty())
+  (best, _) = best_possible(steps) else panic("every pipeline has a plan")
+  expect Outlook(steps).minutes_left(BitSet(), ready) <= best
 }
 
 test "jobs only leave their earliest stages if that saves time or waiting" {
@@ -240,7 +240,7 @@ test "larger pipelines get no slower than they were" {
   var total = 0
   for seed in 0..3 {
     for pipeline in [random_pipeline(u64(seed), 100), crowded_pipeline(u64(seed), 100)] {
-      total += timing.in_stages(pipeline.jobs, choose_stages(pipeline)).total
+      total += timing.in_stages(pipeline.steps, choose_stages(pipeline)).total
     }
   }
 
@@ -248,39 +248,39 @@ test "larger pipelines get no slower than they were" {
 }
 
 // The sum of the starts for each priority number in use, then the total, and then the waiting.
-fn merits(jobs: [Job], starts: [Int], total: Int) -> List<Int> {
-  numbers = Set.of(jobs.filter_map(job => job.priority)).keys().sorted()
-  ids = List.filled_by(jobs.size, id => id)
-  numbers.map(number => ids.sum(id => if jobs[id].priority == number { starts[id] } else { 0 }))
+fn merits(steps: [Step], starts: [Int], total: Int) -> List<Int> {
+  numbers = Set.of(steps.filter_map(step => step.priority)).keys().sorted()
+  ids = List.filled_by(steps.size, id => id)
+  numbers.map(number => ids.sum(id => if steps[id].priority == number { starts[id] } else { 0 }))
     + [total, starts.sum()]
 }
 
 fn merits_of(pipeline: Pipeline, stage_of: [Size]) -> List<Int> {
-  timeline = timing.in_stages(pipeline.jobs, stage_of)
-  merits(pipeline.jobs, timeline.starts, timeline.total)
+  timeline = timing.in_stages(pipeline.steps, stage_of)
+  merits(pipeline.steps, timeline.starts, timeline.total)
 }
 
 // Like `best_possible`, but with the rule on what may come before a priority job. It uses no ranks.
-fn best_with_priorities(jobs: [Job]) -> List<Int>? {
-  all = (1 << jobs.size) - 1
+fn best_with_priorities(steps: [Step]) -> List<Int>? {
+  all = (1 << steps.size) - 1
   var upstream = List<Int>()
-  for job in jobs {
+  for step in steps {
     var mask = 0
-    for need in job.needs { mask |= upstream[need] | (1 << need) }
+    for need in step.needs { mask |= upstream[need] | (1 << need) }
     upstream.push(mask)
   }
 
-  var may_precede = List.filled(jobs.size, all), rivals = List.filled(jobs.size, 0)
-  for id, job in jobs {
+  var may_precede = List.filled(steps.size, all), rivals = List.filled(steps.size, 0)
+  for id, step in steps {
     for other in 0..id {
-      if job.environments.any(name => jobs[other].environments.has(name)) {
+      if step.environments.any(name => steps[other].environments.has(name)) {
         rivals[id] |= 1 << other
       }
     }
 
-    number = job.priority else continue
+    number = step.priority else continue
     may_precede[id] = 0
-    for other, peer in jobs {
+    for other, peer in steps {
       if peer.priority is some(own) and own <= number {
         may_precede[id] |= upstream[other] | (1 << other)
       }
@@ -289,8 +289,8 @@ fn best_with_priorities(jobs: [Job]) -> List<Int>? {
 
   // For each set, these are its best stages' merits, starts and minutes. The rest start after them.
   var best = List<(List<Int>, List<Int>, Int)?>.filled(all + 1, none)
-  best[0] = (List<Int>(), List.filled(jobs.size, 0), 0)
-  ids = List.filled_by(jobs.size, id => id)
+  best[0] = (List<Int>(), List.filled(steps.size, 0), 0)
+  ids = List.filled_by(steps.size, id => id)
   for before in 0..all {
     (_, starts, so_far) = copy best[before] else continue
     for stage in 1..=all {
@@ -299,9 +299,9 @@ fn best_with_priorities(jobs: [Job]) -> List<Int>? {
       if members.any(id => (upstream[id] & ~before) != 0 or (rivals[id] & stage) != 0) { continue }
       if members.any(id => (before & ~may_precede[id]) != 0) { continue }
       done = before | stage
-      end = so_far + (try members.map(id => jobs[id].minutes).max())
+      end = so_far + (try members.map(id => steps[id].minutes).max())
       later_starts = ids.map(id => if ((done >> id) & 1) == 1 { starts[id] } else { end })
-      found = merits(jobs, later_starts, end)
+      found = merits(steps, later_starts, end)
       if best[done] is some((known, _, _)) and known <= found { continue }
       best[done] = (found, later_starts, end)
     }
@@ -317,7 +317,7 @@ test "small pipelines with priorities get the best possible plan" {
     for plain in [random_pipeline(seed, 8), crowded_pipeline(seed, 8)] {
       pipeline = prioritized(plain, seed)
       found = merits_of(pipeline, choose_stages(pipeline))
-      if best_with_priorities(pipeline.jobs) != found { missed.push(seed) }
+      if best_with_priorities(pipeline.steps) != found { missed.push(seed) }
     }
   }
 
@@ -326,39 +326,40 @@ test "small pipelines with priorities get the best possible plan" {
 
 test "a priority that costs nothing doesn't hide the best plan" (seed: u64) {
   plain = tricky_pipeline(seed, 0)
-  jobs = plain.jobs.map(job => if job.name == "s0_0" { Job { ..job, priority: 1 } } else { job })
-  pipeline = Pipeline("shop", jobs)
-  expect best_possible(jobs) == time_and_waiting(pipeline, choose_stages(pipeline))
+  steps =
+    plain.steps.map(step => if step.name == "s0_0" { Step { ..step, priority: 1 } } else { step })
+  pipeline = Pipeline("shop", steps)
+  expect best_possible(steps) == time_and_waiting(pipeline, choose_stages(pipeline))
 }
 
 // The last four jobs take no time, and make this too large for the exhaustive search.
 test "a priority doesn't delay its job, even where the search misses the best plan" {
   pipeline = Pipeline("shop", [
-    Job { name: "job0", minutes: 30, environments: ["a", "c", "f", "g"] },
-    Job { name: "job1", minutes: 2, environments: ["c", "d", "f", "j"] },
-    Job { name: "job2", minutes: 2, needs: [0, 1], environments: ["a", "d", "f", "g"] },
-    Job { name: "job3", minutes: 480, needs: [0, 1], environments: ["c", "h", "j"] },
-    Job { name: "job4", minutes: 480, environments: ["a", "c", "d", "h", "i", "j"] },
-    Job { name: "job5", minutes: 480, needs: [2, 4], environments: ["h", "i"] },
-    Job { name: "job6", minutes: 13, needs: [1, 5], environments: ["d", "e", "g"] },
-    Job { name: "job7", minutes: 8, environments: ["d"] },
-    Job { name: "job8", minutes: 3, needs: [7], environments: ["f", "i", "j"] },
-    Job { name: "job9", minutes: 1, environments: ["c", "f", "h", "j"] },
-    Job { name: "job10", minutes: 1, needs: [0], environments: ["a", "d", "f", "h", "i", "j"] },
-    Job { name: "job11", minutes: 0, environments: ["i"] },
-    Job { name: "job12", minutes: 2, needs: [0], environments: ["f"] },
-    Job { name: "job13", minutes: 480, needs: [3, 11], environments: ["a", "b", "i"] },
-    Job { name: "job14", minutes: 30, needs: [8], environments: ["b", "c", "e", "h"] },
-    Job { name: "job15", minutes: 5, needs: [0, 1, 7, 9, 11, 13], environments: ["b"] },
-    Job { name: "job16", minutes: 480, environments: ["a", "e"] },
-    Job { name: "job17", minutes: 1, needs: [0, 2], environments: ["a", "h", "i"] },
-    Job { name: "job18", minutes: 8, needs: [7, 11], environments: ["c", "h", "j"] },
-    Job { name: "job19", minutes: 2, needs: [9], environments: ["d", "h", "i"] },
-    Job { name: "deploy", minutes: 9, needs: List.filled_by(20, id => Size(id)), priority: 1 },
-    Job { name: "smoke", minutes: 0, needs: [20] },
-    Job { name: "warm", minutes: 0, needs: [20] },
-    Job { name: "tag", minutes: 0, needs: [20] },
-    Job { name: "announce", minutes: 0, needs: [20] },
+    Step { name: "job0", minutes: 30, environments: ["a", "c", "f", "g"] },
+    Step { name: "job1", minutes: 2, environments: ["c", "d", "f", "j"] },
+    Step { name: "job2", minutes: 2, needs: [0, 1], environments: ["a", "d", "f", "g"] },
+    Step { name: "job3", minutes: 480, needs: [0, 1], environments: ["c", "h", "j"] },
+    Step { name: "job4", minutes: 480, environments: ["a", "c", "d", "h", "i", "j"] },
+    Step { name: "job5", minutes: 480, needs: [2, 4], environments: ["h", "i"] },
+    Step { name: "job6", minutes: 13, needs: [1, 5], environments: ["d", "e", "g"] },
+    Step { name: "job7", minutes: 8, environments: ["d"] },
+    Step { name: "job8", minutes: 3, needs: [7], environments: ["f", "i", "j"] },
+    Step { name: "job9", minutes: 1, environments: ["c", "f", "h", "j"] },
+    Step { name: "job10", minutes: 1, needs: [0], environments: ["a", "d", "f", "h", "i", "j"] },
+    Step { name: "job11", minutes: 0, environments: ["i"] },
+    Step { name: "job12", minutes: 2, needs: [0], environments: ["f"] },
+    Step { name: "job13", minutes: 480, needs: [3, 11], environments: ["a", "b", "i"] },
+    Step { name: "job14", minutes: 30, needs: [8], environments: ["b", "c", "e", "h"] },
+    Step { name: "job15", minutes: 5, needs: [0, 1, 7, 9, 11, 13], environments: ["b"] },
+    Step { name: "job16", minutes: 480, environments: ["a", "e"] },
+    Step { name: "job17", minutes: 1, needs: [0, 2], environments: ["a", "h", "i"] },
+    Step { name: "job18", minutes: 8, needs: [7, 11], environments: ["c", "h", "j"] },
+    Step { name: "job19", minutes: 2, needs: [9], environments: ["d", "h", "i"] },
+    Step { name: "deploy", minutes: 9, needs: List.filled_by(20, id => Size(id)), priority: 1 },
+    Step { name: "smoke", minutes: 0, needs: [20] },
+    Step { name: "warm", minutes: 0, needs: [20] },
+    Step { name: "tag", minutes: 0, needs: [20] },
+    Step { name: "announce", minutes: 0, needs: [20] },
   ])
 
   plan = Plan(pipeline)
@@ -377,9 +378,9 @@ test "adapting stages leaves none empty, and delays none of the most important j
   adapted = adapt(pipeline, given)
   expect adapted.all(stage => stage == 0 or adapted.has(stage - 1))
 
-  lowest = pipeline.jobs.filter_map(job => job.priority).min() else return
-  (before, after) = (timing.in_stages(plain.jobs, given), timing.in_stages(plain.jobs, adapted))
-  for id, job in pipeline.jobs {
-    if job.priority == lowest { expect after.starts[id] <= before.starts[id] }
+  lowest = pipeline.steps.filter_map(step => step.priority).min() else return
+  (before, after) = (timing.in_stages(plain.steps, given), timing.in_stages(plain.steps, adapted))
+  for id, step in pipeline.steps {
+    if step.priority == lowest { expect after.starts[id] <= before.starts[id] }
   }
 }

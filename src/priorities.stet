@@ -1,14 +1,14 @@
-// What priorities mean for the search: which jobs may go next, and how soon priority jobs can
+// What priorities mean for the search: which steps may go next, and how soon priority jobs can
 // start.
 //
-// While a job of rank N is left, so is a job of priority N, which no higher rank may come before.
+// While a step of rank N is left, so is a job of priority N, which no higher rank may come before.
 // So a plan works through the ranks in order, and a rank can only begin in the stage that ends the
 // one before it, or later.
 import bitset { BitSet }
 import ./outlook { Outlook }
 import ./pipeline { Pipeline, Rank, unranked }
 
-// `ready` has the jobs whose needs are placed, in order of rank. This keeps each that can share a
+// `ready` has the steps whose needs are placed, in order of rank. This keeps each that can share a
 // stage with all that's left of the lower ranks.
 pub fn allowed_next(pipeline: Pipeline, placed: BitSet, take ready: List<Size>) -> List<Size> {
   // This spares a pipeline without priorities the work below.
@@ -39,33 +39,33 @@ pub fn allowed_next(pipeline: Pipeline, placed: BitSet, take ready: List<Size>) 
 // delay its priority jobs. For `unranked`, it looks to the end of the pipeline.
 pub fn outlook_for(pipeline: Pipeline, rank: Rank) -> Outlook {
   var counted = BitSet()
-  for id, job in pipeline.jobs {
+  for id, step in pipeline.steps {
     if pipeline.ranks[id] != rank { continue }
     if rank == unranked { counted.add(id) }
-    for need in job.needs {
+    for need in step.needs {
       if pipeline.ranks[need] == rank { counted.add(need) }
     }
   }
 
-  Outlook(pipeline.jobs, ignored: counted.complement(pipeline.jobs.size))
+  Outlook(pipeline.steps, ignored: counted.complement(pipeline.steps.size))
 }
 
-// For each job that isn't placed, a lower bound on how much longer it waits to start. `rank` is the
-// lowest that's left, and its last stage is at least `minutes_left` away.
+// For each step that isn't placed, a lower bound on how much longer it waits to start. `rank` is
+// the lowest that's left, and its last stage is at least `minutes_left` away.
 pub fn least_waits(pipeline: Pipeline, placed: BitSet, rank: Rank, minutes_left: Int) -> List<Int> {
-  jobs = pipeline.jobs
-  var waits = List.filled(jobs.size, minutes_left), latest: Size? = none
-  for id, job in jobs {
+  steps = pipeline.steps
+  var waits = List.filled(steps.size, minutes_left), latest: Size? = none
+  for id, step in steps {
     if pipeline.ranks[id] != rank or placed.has(id) { continue }
     var wait = 0
     if not pipeline.is_ready(id, placed) {
-      for need in job.needs {
-        if not placed.has(need) { wait = max(wait, waits[need] + jobs[need].minutes) }
+      for need in step.needs {
+        if not placed.has(need) { wait = max(wait, waits[need] + steps[need].minutes) }
       }
     }
 
     waits[id] = wait
-    if job.priority == rank and wait >= waits[latest else id] { latest = id }
+    if step.priority == rank and wait >= waits[latest else id] { latest = id }
   }
 
   // One of the rank's priority jobs is in its last stage.

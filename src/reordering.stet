@@ -1,32 +1,32 @@
 // Only `needs` fixes an order, so stages may give an environment to its jobs in a new one.
 import ./migration { Migration }
-import ./pipeline { Job }
+import ./pipeline { Step }
 import ./rules { runs_after }
 
 // All the jobs that use an environment, in the order that they got it and in that of the stages.
 pub data Reordering { environment: Text, was: List<Size>, now: List<Size> }
 
-spec fn is_user(id: Int, environment: Text, jobs: [Job]) -> Bool {
-  0 <= id < jobs.size and jobs[id].environments.has(environment)
+spec fn is_user(id: Int, environment: Text, steps: [Step]) -> Bool {
+  0 <= id < steps.size and steps[id].environments.has(environment)
 }
 
 // Of two jobs that use the environment, the one whose turn came first is now written later.
 spec fn is_reordered(environment: Text, migration: Migration, turns: [Size]) -> Bool {
-  jobs = migration.remaining.jobs
-  turns.size == jobs.size and any id, job in jobs {
-    any other, rival in jobs {
-      is_user(id, environment, jobs)
-        and is_user(other, environment, jobs)
+  steps = migration.remaining.steps
+  turns.size == steps.size and any id, step in steps {
+    any other, rival in steps {
+      is_user(id, environment, steps)
+        and is_user(other, environment, steps)
         and turns[id] < turns[other]
-        and runs_after(migration.after.stages, job, rival)
+        and runs_after(migration.after.stages, step, rival)
     }
   }
 }
 
 // The list has just the environment's jobs, in ascending order of their keys.
-spec fn lists_users(ids: [Size], environment: Text, jobs: [Job], keys: [Size]) -> Bool {
-  keys.size == jobs.size
-    and (every id: Size { ids.has(id) == is_user(id, environment, jobs) })
+spec fn lists_users(ids: [Size], environment: Text, steps: [Step], keys: [Size]) -> Bool {
+  keys.size == steps.size
+    and (every id: Size { ids.has(id) == is_user(id, environment, steps) })
     and is_ascending(ids, keys)
 }
 
@@ -36,14 +36,14 @@ spec fn is_ascending(ids: [Size], keys: [Size]) -> Bool {
   }
 }
 
-// `turns` has each remaining job's turn in the old service. The environments go by their first use
+// `turns` has each remaining step's turn in the old service. The environments go by their first use
 // in the schedule.
 pub fn reorderings(migration: Migration, turns: [Size]) -> List<Reordering> {
-  require turns.size == migration.remaining.jobs.size
-  spec jobs = migration.remaining.jobs
+  require turns.size == migration.remaining.steps.size
+  spec steps = migration.remaining.steps
   claim every change in result {
-    lists_users(change.was, change.environment, jobs, turns)
-      and lists_users(change.now, change.environment, jobs, migration.stage_of)
+    lists_users(change.was, change.environment, steps, turns)
+      and lists_users(change.now, change.environment, steps, migration.stage_of)
   }
 
   claim every environment: Text {
@@ -62,8 +62,8 @@ pub fn reorderings(migration: Migration, turns: [Size]) -> List<Reordering> {
 }
 
 fn has_changed(migration: Migration, turns: [Size], environment: Text, now: [Size]) -> Bool {
-  proved require turns.size == migration.remaining.jobs.size
-  proved require lists_users(now, environment, migration.remaining.jobs, migration.stage_of)
+  proved require turns.size == migration.remaining.steps.size
+  proved require lists_users(now, environment, migration.remaining.steps, migration.stage_of)
   claim result == is_reordered(environment, migration, turns)
 
   not now.map(id => turns[id]).is_sorted()
@@ -77,10 +77,13 @@ spec fn is_listed(id: Size, environment: Text, users: Users) -> Bool {
 }
 
 fn users_in_stage_order(migration: Migration) -> Users {
-  spec jobs = migration.remaining.jobs
-  claim every environment, ids in result { lists_users(ids, environment, jobs, migration.stage_of) }
-  claim every job in jobs {
-    every environment in job.environments { result.has(environment) }
+  spec steps = migration.remaining.steps
+  claim every environment, ids in result {
+    lists_users(ids, environment, steps, migration.stage_of)
+  }
+
+  claim every step in steps {
+    every environment in step.environments { result.has(environment) }
   }
 
   in_order = migration.in_stage_order()
@@ -89,7 +92,7 @@ fn users_in_stage_order(migration: Migration) -> Users {
     invariant every _, ids in users { is_ascending(ids, migration.stage_of) }
     invariant every name: Text {
       every other: Size {
-        is_listed(other, name, users) == (in_order[..at].has(other) and is_user(other, name, jobs))
+        is_listed(other, name, users) == (in_order[..at].has(other) and is_user(other, name, steps))
       }
     }
 
@@ -110,11 +113,11 @@ fn add_user(edit users: Users, migration: Migration, id: Size) {
     every other: Size {
       is_listed(other, name, users)
         == (is_listed(other, name, old users)
-          or (other == id and is_user(id, name, migration.remaining.jobs)))
+          or (other == id and is_user(id, name, migration.remaining.steps)))
     }
   }
 
-  environments = migration.remaining.jobs[id].environments
+  environments = migration.remaining.steps[id].environments
   for at, environment in environments {
     invariant every _, ids in users {
       is_ascending(ids, stage_of) and every other in ids { stage_of[other] <= stage_of[id] }

@@ -3,7 +3,7 @@ import unicode
 import ./blocking { newly_blocked, still_behind }
 import ./migration { Migration }
 import ./missing_files
-import ./pipeline { Job }
+import ./pipeline { Step }
 import ./placement { place_earliest }
 import ./reordering { reorderings }
 import ./timing { OldRun, Timeline }
@@ -17,7 +17,7 @@ pub fn render(migrations: [Migration]) -> Text {
   sections.filter(text => not text.is_empty()).join("\n")
 }
 
-// `before` goes by the old ids, and `earliest` has each job's stage before any was shifted.
+// `before` goes by the old ids, and `earliest` has each step's stage before any was shifted.
 data Times { before: OldRun, after: Timeline, earliest: List<Size> }
 
 fn sections_for(migration: Migration) -> List<Text> {
@@ -36,18 +36,18 @@ fn sections_for(migration: Migration) -> List<Text> {
     jobs_without_files(migration),
     section(
       "Failures that would now block unrelated work",
-      blockers(migration, job => not job.is_approval),
+      blockers(migration, step => not step.is_approval),
     ),
     section(
       "Approvals that would now block unrelated work, until they're given",
-      blockers(migration, job => job.is_approval),
+      blockers(migration, step => step.is_approval),
     ),
   ]
 }
 
 fn summary(migration: Migration, times: Times) -> Text {
   added = times.after.total - times.before.total
-  saved = timing.in_stages(migration.remaining.jobs, times.earliest).total - times.after.total
+  saved = timing.in_stages(migration.remaining.steps, times.earliest).total - times.after.total
   stages = migration.after.stages.size.with_noun("stage", "stages")
   var lines: List<Text> = [
     "Before: {minutes(times.before.total)}",
@@ -71,17 +71,17 @@ fn summary(migration: Migration, times: Times) -> Text {
 }
 
 fn priority_jobs(migration: Migration, times: Times) -> Text {
-  jobs = migration.remaining.jobs
+  steps = migration.remaining.steps
   numbered =
-    migration.in_stage_order().filter_map(id => jobs[id].priority.map(number => (number, id)))
+    migration.in_stage_order().filter_map(id => steps[id].priority.map(number => (number, id)))
   var lines = List<Text>()
   for (number, id) in numbered.sorted_by(((number, _)) => number) {
     lines.push(
-      "{jobs[id].name} (priority {number}) starts at minute {times.after.starts[id]}, "
+      "{steps[id].name} (priority {number}) starts at minute {times.after.starts[id]}, "
         + "or {migration.without_priorities.starts[id]} without priorities"
     )
 
-    names = still_behind(migration, id).map(other => jobs[other].name)
+    names = still_behind(migration, id).map(other => steps[other].name)
     if not names.is_empty() { lines.push("  still behind: {names.join(", ")}") }
   }
 
@@ -89,18 +89,18 @@ fn priority_jobs(migration: Migration, times: Times) -> Text {
 }
 
 fn schedule(migration: Migration, times: Times) -> Text {
-  jobs = migration.remaining.jobs
-  if jobs.is_empty() { return "" }
+  steps = migration.remaining.steps
+  if steps.is_empty() { return "" }
 
   var rows: List<List<Text>> = [["Stage", "Job", "Minutes", "Old start", "New start", "Added wait"]]
   for id in migration.in_stage_order() {
-    job = jobs[id]
+    step = steps[id]
     stage = migration.stage_of[id]
     (old_start, new_start) = (times.before.starts[migration.old_ids[id]], times.after.starts[id])
     var row: List<Text> = [
       "{stage + 1}",
-      if job.is_approval { "{job.name} (approval)" } else { job.name },
-      "{job.minutes}",
+      if step.is_approval { "{step.name} (approval)" } else { step.name },
+      "{step.minutes}",
       "{old_start}",
       "{new_start}",
       "{new_start - old_start}",
@@ -115,13 +115,13 @@ fn schedule(migration: Migration, times: Times) -> Text {
 }
 
 fn reordered_environments(migration: Migration, times: Times) -> Text {
-  jobs = migration.remaining.jobs
+  steps = migration.remaining.steps
   turns = migration.old_ids.map(old_id => times.before.turns[old_id])
   var lines = List<Text>()
   for change in reorderings(migration, turns) {
     lines.push(change.environment)
-    lines.push("  was: {change.was.map(id => jobs[id].name).join(", ")}")
-    lines.push("  now: {change.now.map(id => jobs[id].name).join(", ")}")
+    lines.push("  was: {change.was.map(id => steps[id].name).join(", ")}")
+    lines.push("  now: {change.now.map(id => steps[id].name).join(", ")}")
   }
 
   section("Environments whose jobs now run in a different order", lines)
@@ -142,23 +142,23 @@ fn carried_files(migration: Migration) -> Text {
 }
 
 fn jobs_without_files(migration: Migration) -> Text {
-  jobs = migration.remaining.jobs
+  steps = migration.remaining.steps
   lines = missing_files.hints(migration).map(hint => {
-    names = hint.producers.map(id => jobs[id].name)
-    "{jobs[hint.job].name} could list in files_from: {names.join(", ")}"
+    names = hint.producers.map(id => steps[id].name)
+    "{steps[hint.job].name} could list in files_from: {names.join(", ")}"
   })
 
   section("Jobs that follow an approval and receive no files", lines)
 }
 
-fn blockers(migration: Migration, is_listed: fn(Job) -> Bool) -> List<Text> {
-  jobs = migration.remaining.jobs
+fn blockers(migration: Migration, is_listed: fn(Step) -> Bool) -> List<Text> {
+  steps = migration.remaining.steps
   var lines = List<Text>()
   for id in migration.in_stage_order() {
-    if not is_listed(jobs[id]) { continue }
+    if not is_listed(steps[id]) { continue }
     blocked = newly_blocked(migration, id)
-    names = blocked.sorted_by(other => migration.stage_of[other]).map(other => jobs[other].name)
-    if not names.is_empty() { lines.push("{jobs[id].name} blocks {names.join(", ")}") }
+    names = blocked.sorted_by(other => migration.stage_of[other]).map(other => steps[other].name)
+    if not names.is_empty() { lines.push("{steps[id].name} blocks {names.join(", ")}") }
   }
 
   lines
@@ -168,7 +168,7 @@ fn blockers(migration: Migration, is_listed: fn(Job) -> Bool) -> List<Text> {
 fn shared_environments(migrations: [Migration]) -> Text {
   var users = Map<Text, Set<Text>>()
   for migration in migrations {
-    for environment in migration.remaining.jobs.flat_map(job => job.environments) {
+    for environment in migration.remaining.steps.flat_map(step => step.environments) {
       users.get_or_insert(environment, Set()).add(migration.before.name)
     }
   }

@@ -1,7 +1,7 @@
 import ./conversion
-import ./pipeline { Job, Pipeline, Priority }
+import ./pipeline { Step, Pipeline, Priority }
 
-fn report_on(jobs: [Job]) -> Text { render([Migration(Pipeline("shop", jobs))]) }
+fn report_on(steps: [Step]) -> Text { render([Migration(Pipeline("shop", steps))]) }
 
 fn report_on_entries(jobs: [Str], approvals: [Str]) -> Text {
   members = `"jobs": [` + jobs.join(",") + `], "approvals": [` + approvals.join(",") + `]`
@@ -16,9 +16,9 @@ test "there may be nothing to convert" {
 
 test "stages can save time, by using an environment in a better order" {
   report = report_on([
-    Job { name: "load-test", minutes: 10, environments: ["staging"] },
-    Job { name: "smoke-test", minutes: 10, environments: ["staging"] },
-    Job { name: "deploy", minutes: 10, needs: [1] },
+    Step { name: "load-test", minutes: 10, environments: ["staging"] },
+    Step { name: "smoke-test", minutes: 10, environments: ["staging"] },
+    Step { name: "deploy", minutes: 10, needs: [1] },
   ])
 
   expect report.contains(
@@ -31,9 +31,9 @@ test "stages can save time, by using an environment in a better order" {
 
 test "the longest durations add up exactly" {
   report = report_on([
-    Job { name: "build", minutes: 4_294_967_295, produces: ["app"] },
-    Job { name: "test", minutes: 4_294_967_295, needs: [0] },
-    Job { name: "deploy", minutes: 1, needs: [1], files_from: [0] },
+    Step { name: "build", minutes: 4_294_967_295, produces: ["app"] },
+    Step { name: "test", minutes: 4_294_967_295, needs: [0] },
+    Step { name: "deploy", minutes: 1, needs: [1], files_from: [0] },
   ])
 
   expect report.contains("After:  8,589,934,591 minutes in 3 stages\n  Added:  0 minutes\n\n")
@@ -41,10 +41,10 @@ test "the longest durations add up exactly" {
 }
 
 test "an environment that several pipelines use is pointed out" {
-  deploy = Job { name: "deploy", minutes: 1, environments: ["live"] }
-  smoke = Job { name: "smoke", minutes: 1, environments: ["staging"] }
+  deploy = Step { name: "deploy", minutes: 1, environments: ["live"] }
+  smoke = Step { name: "smoke", minutes: 1, environments: ["staging"] }
   report = render([
-    Migration(Pipeline("shop", [deploy, smoke, Job { ..smoke, name: "load" }])),
+    Migration(Pipeline("shop", [deploy, smoke, Step { ..smoke, name: "load" }])),
     Migration(Pipeline("search", [deploy])),
   ])
 
@@ -335,10 +335,10 @@ test "jobs are shifted for a priority job's sake, even if the total grows" {
 
 fn regions(name: Str, eu: Priority?, us: Priority?) -> Migration {
   Migration(Pipeline(name, [
-    Job { name: "test-eu", minutes: 10 },
-    Job { name: "test-us", minutes: 12 },
-    Job { name: "eu", minutes: 5, needs: [0], priority: eu },
-    Job { name: "us", minutes: 6, needs: [1], priority: us },
+    Step { name: "test-eu", minutes: 10 },
+    Step { name: "test-us", minutes: 12 },
+    Step { name: "eu", minutes: 5, needs: [0], priority: eu },
+    Step { name: "us", minutes: 6, needs: [1], priority: us },
   ]))
 }
 
@@ -410,11 +410,11 @@ test "priorities may be equal or not, and only affect their own pipeline" {
 
 test "the cost of priorities ends the summary, and their starts have no commas" {
   report = report_on([
-    Job { name: "build", minutes: 2 },
-    Job { name: "assets", minutes: 1800 },
-    Job { name: "test", minutes: 2000, needs: [0] },
-    Job { name: "deploy", minutes: 8, needs: [1, 2], priority: 1 },
-    Job { name: "docs", minutes: 9 },
+    Step { name: "build", minutes: 2 },
+    Step { name: "assets", minutes: 1800 },
+    Step { name: "test", minutes: 2000, needs: [0] },
+    Step { name: "deploy", minutes: 8, needs: [1, 2], priority: 1 },
+    Step { name: "docs", minutes: 9 },
   ])
 
   expect report.contains(
@@ -680,11 +680,11 @@ test "an environment whose jobs change order is listed, with both orders" {
 }
 
 test "only `needs` fixes the order of an environment's jobs" {
-  migrate = Job { name: "migrate", minutes: 20, environments: ["prod"] }
-  deploy = Job { name: "deploy", minutes: 5, environments: ["prod"] }
+  migrate = Step { name: "migrate", minutes: 20, environments: ["prod"] }
+  deploy = Step { name: "deploy", minutes: 5, environments: ["prod"] }
   report = render([
     Migration(Pipeline("loose", [migrate, deploy])),
-    Migration(Pipeline("fixed", [migrate, Job { ..deploy, needs: [0] }])),
+    Migration(Pipeline("fixed", [migrate, Step { ..deploy, needs: [0] }])),
   ])
 
   expect report == """
@@ -968,12 +968,12 @@ test "a null files_from takes the files of `needs`, and doesn't keep a job off t
 
 fn approved_regions(name: Str, eu: Priority, us: Priority, jp: Priority) -> Migration {
   Migration(Pipeline(name, [
-    Job { name: "ok-eu", minutes: 480, is_approval: true },
-    Job { name: "deploy-eu", minutes: 5, needs: [0], priority: eu },
-    Job { name: "ok-us", minutes: 480, is_approval: true },
-    Job { name: "deploy-us", minutes: 5, needs: [2], priority: us },
-    Job { name: "ok-jp", minutes: 480, is_approval: true },
-    Job { name: "deploy-jp", minutes: 5, needs: [4], priority: jp },
+    Step { name: "ok-eu", minutes: 480, is_approval: true },
+    Step { name: "deploy-eu", minutes: 5, needs: [0], priority: eu },
+    Step { name: "ok-us", minutes: 480, is_approval: true },
+    Step { name: "deploy-us", minutes: 5, needs: [2], priority: us },
+    Step { name: "ok-jp", minutes: 480, is_approval: true },
+    Step { name: "deploy-jp", minutes: 5, needs: [4], priority: jp },
   ]))
 }
 

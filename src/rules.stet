@@ -1,27 +1,27 @@
-// The rules in NOTES.md, stated between the old jobs and the stages that are written. They find
-// jobs by name, as the new service does, and know nothing of how the stages were chosen.
-import ./pipeline { Job, depends_on, leads_to }
+// The rules in NOTES.md, stated between the old steps and the stages that are written. They find
+// steps by name, as the new service does, and know nothing of how the stages were chosen.
+import ./pipeline { Step, depends_on, leads_to }
 import ./staged { StagedApproval, StagedJob, Stage }
 import ./transfers { File, is_produced_by_any }
 
 // An approval only counts if it's still an approval.
-pub spec fn runs(stage: Stage, job: Job) -> Bool {
-  if job.is_approval {
-    any written in stage.approvals { written.name == job.name }
+pub spec fn runs(stage: Stage, step: Step) -> Bool {
+  if step.is_approval {
+    any written in stage.approvals { written.name == step.name }
   } else {
-    any written in stage.jobs { written.name == job.name }
+    any written in stage.jobs { written.name == step.name }
   }
 }
 
-pub spec fn each_job_has_one_stage(jobs: [Job], stages: [Stage]) -> Bool {
-  every job in jobs {
-    (any stage in stages { runs(stage, job) }) and not runs_twice(stages, job)
+pub spec fn each_step_has_one_stage(steps: [Step], stages: [Stage]) -> Bool {
+  every step in steps {
+    (any stage in stages { runs(stage, step) }) and not runs_twice(stages, step)
   }
 }
 
-spec fn runs_twice(stages: [Stage], job: Job) -> Bool {
+spec fn runs_twice(stages: [Stage], step: Step) -> Bool {
   any at, stage in stages {
-    runs(stage, job) and any earlier in 0..at { runs(stages[earlier], job) }
+    runs(stage, step) and any earlier in 0..at { runs(stages[earlier], step) }
   }
 }
 
@@ -35,17 +35,17 @@ pub spec fn no_stage_repeats_a_step(stages: [Stage]) -> Bool {
 }
 
 // An approval guards all that depends on it, so this also says that none is escaped.
-pub spec fn dependencies_run_earlier(jobs: [Job], stages: [Stage]) -> Bool {
-  every id, job in jobs {
-    every other in 0..jobs.size {
-      if depends_on(jobs, id, other) { runs_after(stages, job, jobs[other]) }
+pub spec fn dependencies_run_earlier(steps: [Step], stages: [Stage]) -> Bool {
+  every id, step in steps {
+    every other in 0..steps.size {
+      if depends_on(steps, id, other) { runs_after(stages, step, steps[other]) }
     }
   }
 }
 
-pub spec fn runs_after(stages: [Stage], job: Job, other: Job) -> Bool {
+pub spec fn runs_after(stages: [Stage], step: Step, other: Step) -> Bool {
   every at, stage in stages {
-    if runs(stage, job) {
+    if runs(stage, step) {
       any earlier in 0..at { runs(stages[earlier], other) }
     }
   }
@@ -53,56 +53,56 @@ pub spec fn runs_after(stages: [Stage], job: Job, other: Job) -> Bool {
 
 // Every step in an earlier stage than a priority job is a job at least as important, or something
 // that such a job depends on.
-pub spec fn priority_jobs_are_clear(jobs: [Job], stages: [Stage]) -> Bool {
-  every job in jobs {
-    every id, step in jobs {
+pub spec fn priority_jobs_are_clear(steps: [Step], stages: [Stage]) -> Bool {
+  every job in steps {
+    every id, step in steps {
       if job.priority is some(number) and runs_after(stages, job, step) {
-        any other, peer in jobs {
-          peer.priority is some(own) and own <= number and leads_to(jobs, id, other)
+        any other, peer in steps {
+          peer.priority is some(own) and own <= number and leads_to(steps, id, other)
         }
       }
     }
   }
 }
 
-pub spec fn rivals_never_meet(jobs: [Job], stages: [Stage]) -> Bool {
+pub spec fn rivals_never_meet(steps: [Step], stages: [Stage]) -> Bool {
   every stage in stages {
-    every id, job in jobs {
+    every id, step in steps {
       every other in 0..id {
-        if runs(stage, job) and runs(stage, jobs[other]) {
-          every environment in job.environments { not jobs[other].environments.has(environment) }
+        if runs(stage, step) and runs(stage, steps[other]) {
+          every environment in step.environments { not steps[other].environments.has(environment) }
         }
       }
     }
   }
 }
 
-pub spec fn is_same_job(written: StagedJob, job: Job, jobs: [Job]) -> Bool {
-  written.name == job.name
-    and written.minutes == job.minutes
-    and written.exclusive == job.environments
-    and written.produces == job.produces
+pub spec fn is_same_job(written: StagedJob, step: Step, steps: [Step]) -> Bool {
+  written.name == step.name
+    and written.minutes == step.minutes
+    and written.exclusive == step.environments
+    and written.produces == step.produces
     and every file: File {
-      written.receives.has(file) == is_produced_by_any(file, jobs, job.files_from)
+      written.receives.has(file) == is_produced_by_any(file, steps, step.files_from)
     }
 }
 
-pub spec fn jobs_are_unchanged(jobs: [Job], stages: [Stage]) -> Bool {
+pub spec fn jobs_are_unchanged(steps: [Step], stages: [Stage]) -> Bool {
   every stage in stages {
     every written in stage.jobs {
-      any job in jobs { not job.is_approval and is_same_job(written, job, jobs) }
+      any step in steps { not step.is_approval and is_same_job(written, step, steps) }
     }
   }
 }
 
-pub spec fn is_same_approval(written: StagedApproval, job: Job) -> Bool {
-  job.is_approval and written.name == job.name and written.minutes == job.minutes
+pub spec fn is_same_approval(written: StagedApproval, step: Step) -> Bool {
+  step.is_approval and written.name == step.name and written.minutes == step.minutes
 }
 
-pub spec fn approvals_are_unchanged(jobs: [Job], stages: [Stage]) -> Bool {
+pub spec fn approvals_are_unchanged(steps: [Step], stages: [Stage]) -> Bool {
   every stage in stages {
     every written in stage.approvals {
-      any job in jobs { is_same_approval(written, job) }
+      any step in steps { is_same_approval(written, step) }
     }
   }
 }
@@ -138,12 +138,12 @@ pub spec fn no_file_is_carried_needlessly(stages: [Stage]) -> Bool {
   }
 }
 
-// The report is made from `stage_of`, so that has to give the stage in which each job is written.
-pub spec fn stages_match(jobs: [Job], stage_of: [Size], stages: [Stage]) -> Bool {
-  stage_of.size == jobs.size
+// The report is made from `stage_of`, so that has to give the stage in which each step is written.
+pub spec fn stages_match(steps: [Step], stage_of: [Size], stages: [Stage]) -> Bool {
+  stage_of.size == steps.size
     and (every at in stage_of { at < stages.size })
     and every at, stage in stages {
-      every id, job in jobs { runs(stage, job) == (stage_of[id] == at) }
+      every id, step in steps { runs(stage, step) == (stage_of[id] == at) }
     }
 }
 
@@ -156,13 +156,13 @@ pub spec fn length_of(stage: Stage) -> Int {
 
 pub spec fn minutes_of(stages: [Stage]) -> Int { stages.map(stage => length_of(stage)).sum() }
 
-pub spec fn all_hold(jobs: [Job], stages: [Stage]) -> Bool {
-  each_job_has_one_stage(jobs, stages)
+pub spec fn all_hold(steps: [Step], stages: [Stage]) -> Bool {
+  each_step_has_one_stage(steps, stages)
     and no_stage_repeats_a_step(stages)
-    and dependencies_run_earlier(jobs, stages)
-    and rivals_never_meet(jobs, stages)
-    and jobs_are_unchanged(jobs, stages)
-    and approvals_are_unchanged(jobs, stages)
+    and dependencies_run_earlier(steps, stages)
+    and rivals_never_meet(steps, stages)
+    and jobs_are_unchanged(steps, stages)
+    and approvals_are_unchanged(steps, stages)
     and no_file_is_dropped(stages)
     and no_file_is_carried_needlessly(stages)
 }

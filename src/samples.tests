@@ -1,68 +1,68 @@
 // Pipelines for the other modules' tests.
 import random
 import ./input
-import ./pipeline { Job, Minutes, Pipeline, Priority }
+import ./pipeline { Step, Minutes, Pipeline, Priority }
 
 // Has few durations and environments, so that ties and clashes are common.
-pub fn random_pipeline(seed: u64, job_count: Size) -> Pipeline {
-  var rng = random.new(seed), jobs = List<Job>()
+pub fn random_pipeline(seed: u64, step_count: Size) -> Pipeline {
+  var rng = random.new(seed), steps = List<Step>()
   durations: List<Minutes> = [0, 1, 2, 3, 5, 8, 13, 30]
-  for id in 0..job_count {
-    var job = Job {
+  for id in 0..step_count {
+    var step = Step {
       name: "job{id}",
       minutes: durations[rng.below(durations.size)],
       is_approval: rng.chance(0.15),
     }
 
     for earlier in 0..id {
-      if rng.below(2 * id + 4) < 3 { job.needs.push(earlier) }
+      if rng.below(2 * id + 4) < 3 { step.needs.push(earlier) }
     }
 
-    if not job.is_approval {
+    if not step.is_approval {
       for environment in ["staging", "live"] {
-        if rng.chance(0.2) { job.environments.push(environment) }
+        if rng.chance(0.2) { step.environments.push(environment) }
       }
 
       for file in ["app", "log"] {
-        if rng.chance(0.5) { job.produces.push(file) }
+        if rng.chance(0.5) { step.produces.push(file) }
       }
 
-      for need in job.needs {
-        if rng.chance(0.7) { job.files_from.push_unique(need) }
-        if rng.choice(jobs[need].needs) is some(indirect) { job.files_from.push_unique(indirect) }
+      for need in step.needs {
+        if rng.chance(0.7) { step.files_from.push_unique(need) }
+        if rng.choice(steps[need].needs) is some(indirect) { step.files_from.push_unique(indirect) }
       }
     }
 
-    jobs.push(job)
+    steps.push(step)
   }
 
-  Pipeline("random", jobs)
+  Pipeline("random", steps)
 }
 
 // Most of its jobs use an environment or several, so it matters which of two rivals goes first.
 // Half of these pipelines have just three durations, so that rivals are often alike.
-pub fn crowded_pipeline(seed: u64, job_count: Size) -> Pipeline {
-  var rng = random.new(seed), jobs = List<Job>()
-  step = if rng.chance(0.5) { 20 } else { 1 }
-  for id in 0..job_count {
-    var job = Job {
+pub fn crowded_pipeline(seed: u64, step_count: Size) -> Pipeline {
+  var rng = random.new(seed), steps = List<Step>()
+  unit = if rng.chance(0.5) { 20 } else { 1 }
+  for id in 0..step_count {
+    var step = Step {
       name: "job{id}",
-      minutes: Minutes(step * (1 + rng.below(60 / step))),
+      minutes: Minutes(unit * (1 + rng.below(60 / unit))),
       is_approval: rng.chance(0.15),
     }
 
     for earlier in 0..id {
-      if rng.chance(0.25) { job.needs.push(earlier) }
+      if rng.chance(0.25) { step.needs.push(earlier) }
     }
 
     for environment in ["staging", "live", "db"] {
-      if not job.is_approval and rng.chance(0.5) { job.environments.push(environment) }
+      if not step.is_approval and rng.chance(0.5) { step.environments.push(environment) }
     }
 
-    jobs.push(job)
+    steps.push(step)
   }
 
-  Pipeline("crowded", jobs)
+  Pipeline("crowded", steps)
 }
 
 // A pipeline that was made to fit stages that take `minutes` in all.
@@ -70,62 +70,62 @@ pub data Planted { pipeline: Pipeline, minutes: Int }
 
 // A chain sets the lengths of some quick stages and a slow one. Most of the other jobs are made for
 // the slow stage but could start sooner, so dozens of durations are ready at once.
-pub fn wide_pipeline(seed: u64, job_count: Size) -> Planted {
-  var rng = random.new(seed), jobs = List<Job>(), stage_of = List<Int>()
+pub fn wide_pipeline(seed: u64, step_count: Size) -> Planted {
+  var rng = random.new(seed), steps = List<Step>(), stage_of = List<Int>()
   var lengths = List.filled_by(2 + rng.below(4), _ => 1 + rng.below(8))
   slow_stage = 1 + rng.below(lengths.size - 1)
   lengths[slow_stage] = 120
   for stage, length in lengths {
-    var job = Job { name: "link{stage}", minutes: Minutes(length) }
-    if stage > 0 { job.needs.push(stage - 1) }
-    jobs.push(job)
+    var step = Step { name: "link{stage}", minutes: Minutes(length) }
+    if stage > 0 { step.needs.push(stage - 1) }
+    steps.push(step)
     stage_of.push(stage)
   }
 
   spread = 1 + rng.below(120)
-  for id in lengths.size..job_count {
+  for id in lengths.size..step_count {
     stage = if rng.chance(0.9) { slow_stage } else { rng.below(lengths.size) }
     minutes = lengths[stage] - rng.below(min(spread, lengths[stage]))
-    var job = Job { name: "job{id}", minutes: Minutes(minutes) }
+    var step = Step { name: "job{id}", minutes: Minutes(minutes) }
     need = rng.below(id)
-    if stage_of[need] < stage { job.needs.push(need) }
-    if rng.chance(0.3) { job.environments.push("sandbox{id}") }
-    jobs.push(job)
+    if stage_of[need] < stage { step.needs.push(need) }
+    if rng.chance(0.3) { step.environments.push("sandbox{id}") }
+    steps.push(step)
     stage_of.push(stage)
   }
 
-  Planted { pipeline: Pipeline("wide", jobs), minutes: lengths.sum() }
+  Planted { pipeline: Pipeline("wide", steps), minutes: lengths.sum() }
 }
 
 // Its first five jobs are a chain, which sets the lengths of five stages. The others were made to
 // fill those stages and most of their six environments, so few plans are as quick as the chain.
-pub fn tight_pipeline(seed: u64, job_count: Size) -> Pipeline {
-  var rng = random.new(seed), jobs = List<Job>(), stage_of = List<Int>()
+pub fn tight_pipeline(seed: u64, step_count: Size) -> Pipeline {
+  var rng = random.new(seed), steps = List<Step>(), stage_of = List<Int>()
   lengths = List.filled_by(5, _ => [3, 10, 30, 60][rng.below(4)])
   var free = List<List<Text>>.filled(5, ["a", "b", "c", "d", "e", "f"])
-  for id in 0..job_count {
+  for id in 0..step_count {
     stage = if id < 5 { id } else { rng.below(5) }
     slack = if id < 5 { 0 } else { rng.between(0, lengths[stage] * 2 / 5) }
-    var job = Job { name: "job{id}", minutes: Minutes(lengths[stage] - slack) }
-    job.environments = rng.sample(free[stage], min(free[stage].size, [1, 2, 2][rng.below(3)]))
-    free[stage].retain(name => not job.environments.has(name))
+    var step = Step { name: "job{id}", minutes: Minutes(lengths[stage] - slack) }
+    step.environments = rng.sample(free[stage], min(free[stage].size, [1, 2, 2][rng.below(3)]))
+    free[stage].retain(name => not step.environments.has(name))
     if id > 0 {
       need = if id < 5 { id - 1 } else { rng.below(id) }
-      if stage_of[need] < stage and (id < 5 or rng.chance(0.5)) { job.needs.push(need) }
+      if stage_of[need] < stage and (id < 5 or rng.chance(0.5)) { step.needs.push(need) }
     }
 
-    jobs.push(job)
+    steps.push(step)
     stage_of.push(stage)
   }
 
-  Pipeline("tight", jobs)
+  Pipeline("tight", steps)
 }
 
 // Sixteen jobs whose best first stages look unpromising. They're given in any order, and each
 // one's duration is changed by up to `spread` minutes.
 pub fn tricky_pipeline(seed: u64, spread: Size) -> Pipeline {
   // Each has a name, its minutes, its environments and its needs.
-  var jobs: List<(Text, Int, Text, Text)> = [
+  var steps: List<(Text, Int, Text, Text)> = [
     ("s0_0", 30, "f a", ""),
     ("s0_2", 29, "c", ""),
     ("s1_0", 10, "e", "s0_0"),
@@ -145,8 +145,8 @@ pub fn tricky_pipeline(seed: u64, spread: Size) -> Pipeline {
   ]
 
   var rng = random.new(seed)
-  rng.shuffle(edit jobs)
-  entries = jobs.map(((name, usual, environments, needs)) => {
+  rng.shuffle(edit steps)
+  entries = steps.map(((name, usual, environments, needs)) => {
     minutes = max(usual + rng.between(-spread, spread), 0)
     "\{\"name\": \"{name}\", \"minutes\": {minutes}, "
       + "\"exclusive\": [{quoted(environments)}], \"needs\": [{quoted(needs)}]}"
@@ -160,12 +160,14 @@ fn quoted(names: Str) -> Text { names.words().map(name => "\"{name}\"").join(", 
 
 // Gives few, some or most of the jobs a priority, out of one, three or all of the numbers.
 pub fn prioritized(pipeline: Pipeline, seed: u64) -> Pipeline {
-  var rng = random.new(~seed), jobs = pipeline.jobs
+  var rng = random.new(~seed), steps = pipeline.steps
   share = [0.15, 0.4, 0.8][rng.below(3)]
   numbers = [1, 3, 99][rng.below(3)]
-  for edit job in jobs {
-    if not job.is_approval and rng.chance(share) { job.priority = Priority(1 + rng.below(numbers)) }
+  for edit step in steps {
+    if not step.is_approval and rng.chance(share) {
+      step.priority = Priority(1 + rng.below(numbers))
+    }
   }
 
-  Pipeline(pipeline.name, jobs)
+  Pipeline(pipeline.name, steps)
 }

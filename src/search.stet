@@ -1,31 +1,31 @@
 // Looks for stages that start the priority jobs soon, and finish soon. A stage lasts as long as its
-// longest job, so it often pays to hold a slow job back until it can run beside another slow one.
+// longest step, so it often pays to hold a slow step back until it can run beside another slow one.
 //
 // Finding the very best is NP-hard, so this is a beam search. It builds drafts a stage at a time,
-// and of those that have placed equally many jobs, it goes on with only the most promising. It
+// and of those that have placed equally many steps, it goes on with only the most promising. It
 // can miss the best plan, when there are more drafts or next stages than its Effort allows, so
 // exhaustive.stet checks its answer for a small pipeline.
 part exhaustive
 
 import bitset { BitSet }
 import ./outlook { Outlook }
-import ./pipeline { Job, Minutes, Pipeline, Rank, unranked }
+import ./pipeline { Step, Minutes, Pipeline, Rank, unranked }
 import ./priorities
 
-// This is roughly how many jobs and needs a search may look at. It isn't a time, so that the same
+// This is roughly how many steps and needs a search may look at. It isn't a time, so that the same
 // input gives the same stages on every machine.
 const work_budget = 400_000_000
 
 data Effort {
-  drafts: Size,   // This many are kept for each number of placed jobs.
-  leaders: Size,  // About this many jobs are tried as the longest of a draft's next stage.
+  drafts: Size,   // This many are kept for each number of placed steps.
+  leaders: Size,  // About this many steps are tried as the longest of a draft's next stage.
   choices: Size,  // Swaps add to a draft's next stages until it has this many.
   swaps: Size,    // This many swaps may be tried to find them, since most lead to a known stage.
 }
 
-fn effort_for(jobs: [Job]) -> Effort {
-  graph_size = jobs.sum(job => 1 + job.needs.size + job.environments.size)
-  tries = work_budget / (1 + jobs.size * graph_size)
+fn effort_for(steps: [Step]) -> Effort {
+  graph_size = steps.sum(step => 1 + step.needs.size + step.environments.size)
+  tries = work_budget / (1 + steps.size * graph_size)
   choices = tries.clamp(4, 32)
   drafts = (tries / choices).clamp(1, 100)
   Effort { drafts, leaders: max(choices, tries / drafts), choices, swaps: 4 * choices }
@@ -34,12 +34,12 @@ fn effort_for(jobs: [Job]) -> Effort {
 // The first stages of a plan.
 type Draft {
   placed: BitSet,
-  stage_of: List<Size>,  // This only has a meaning for the placed jobs.
+  stage_of: List<Size>,  // This only has a meaning for the placed steps.
   ready: List<Size>,     // These are tried in the next stage, and the most urgent is first.
   stages: Size = 0,
   minutes: Int = 0,
   least_total: Int = 0,  // No plan that begins with these stages is quicker than this.
-  waiting: i128 = 0,     // This adds up how long every job has waited to start, so far.
+  waiting: i128 = 0,     // This adds up how long every step has waited to start, so far.
 
   // For each priority number in use, these sum the starts of the placed jobs, and then of all its
   // jobs, if the rest start as soon as they possibly could.
@@ -49,29 +49,29 @@ type Draft {
 
 type Search {
   pipeline: read Pipeline,
-  jobs: [Job],
+  steps: [Step],
   outlooks: Map<Rank, Outlook>,
   by_urgency: List<Size>,         // This goes by rank first.
   by_priority: List<List<Size>>,  // These are the jobs of each number in use, lowest first.
-  needed: BitSet,                 // These are the jobs that others need.
+  needed: BitSet,                 // These are the steps that others need.
   effort: Effort,
 }
 
-// Returns a stage for each job.
+// Returns a stage for each step.
 pub fn propose(pipeline: Pipeline) -> List<Size> {
-  jobs = pipeline.jobs
+  steps = pipeline.steps
   ranks = pipeline.ranks
-  ids = List.filled_by(jobs.size, id => Size(id))
+  ids = List.filled_by(steps.size, id => Size(id))
   outlooks = Map.of(Set.of(ranks).keys(), rank => (rank, priorities.outlook_for(pipeline, rank)))
   urgency = ids.map(id => outlook_of(outlooks, ranks[id]).minutes_from(id))
   by_urgency = ids.sorted_by(id => (ranks[id], -urgency[id]))
-  numbers = Set.of(jobs.filter_map(job => job.priority)).keys().sorted()
-  by_priority = numbers.map(number => ids.filter(id => jobs[id].priority == number))
+  numbers = Set.of(steps.filter_map(step => step.priority)).keys().sorted()
+  by_priority = numbers.map(number => ids.filter(id => steps[id].priority == number))
   var needed = BitSet()
   for upstream in pipeline.upstream { needed.add_all(upstream) }
 
-  effort = effort_for(jobs)
-  search = Search { pipeline, jobs, outlooks, by_urgency, by_priority, needed, effort }
+  effort = effort_for(steps)
+  search = Search { pipeline, steps, outlooks, by_urgency, by_priority, needed, effort }
   found = search.run()
   best = search.improve_on(found) else found
   best.stage_of
@@ -84,16 +84,16 @@ fn outlook_of(outlooks: Map<Rank, Outlook>, rank: Rank) -> read Outlook {
 fn Search.first_draft(self) -> Draft {
   Draft {
     placed: BitSet(),
-    stage_of: List.filled(@jobs.size, 0),
+    stage_of: List.filled(@steps.size, 0),
     ready: @worth_trying(BitSet(), @ready_after(BitSet())),
     start_sums: List.filled(@by_priority.size, 0),
   }
 }
 
 fn Search.run(self) -> Draft {
-  var by_placed = List<List<Draft>>.filled(@jobs.size + 1, [])
+  var by_placed = List<List<Draft>>.filled(@steps.size + 1, [])
   by_placed[0].push(@first_draft())
-  for count in 0..@jobs.size {
+  for count in 0..@steps.size {
     drafts = replace(edit by_placed[count], [])
     for draft in drafts {
       var stages = @next_stages(draft)
@@ -111,26 +111,26 @@ fn Search.run(self) -> Draft {
     }
   }
 
-  by_placed[@jobs.size].first() else panic("a graph without cycles always has a ready job")
+  by_placed[@steps.size].first() else panic("a graph without cycles always has a ready step")
 }
 
 fn Search.ready_after(self, placed: BitSet) -> List<Size> {
   @by_urgency.filter(id => not placed.has(id) and @pipeline.is_ready(id, placed))
 }
 
-// Keeps the ready jobs that a best plan may run next. One that's a rival of all that are left gets
-// a stage to itself. Such jobs can trade places if nothing needs them, so the shortest goes first.
+// Keeps the ready steps that a best plan may run next. One that's a rival of all that are left gets
+// a stage to itself. Such steps can trade places if nothing needs them, so the shortest goes first.
 fn Search.worth_trying(self, placed: BitSet, take ready: List<Size>) -> List<Size> {
   var allowed = priorities.allowed_next(@pipeline, placed, ready)
-  left = placed.complement(@jobs.size)
+  left = placed.complement(@steps.size)
   queued = allowed.filter(id => not @needed.has(id) and @pipeline.rivals[id].has_all(left))
-  shortest = queued.min_by(id => @jobs[id].minutes) else return allowed
+  shortest = queued.min_by(id => @steps[id].minutes) else return allowed
   is_queued = BitSet.of(queued)
   allowed.retain(id => id == shortest or not is_queued.has(id))
   allowed
 }
 
-// Jobs that can run side by side. The longest of them takes `length` minutes.
+// Steps that can run side by side. The longest of them takes `length` minutes.
 data Group { members: BitSet, length: Minutes }
 
 fn Search.next_stages(self, draft: Draft) -> List<Group> {
@@ -143,30 +143,30 @@ fn Search.next_stages(self, draft: Draft) -> List<Group> {
   stages
 }
 
-// A job's stage has to take all the ready jobs of lower ranks too.
+// A step's stage has to take all the ready steps of lower ranks too.
 fn Search.least_length(self, id: Size, ready: [Size]) -> Minutes {
-  var length = @jobs[id].minutes
+  var length = @steps[id].minutes
   for other in ready {
     if @pipeline.ranks[other] >= @pipeline.ranks[id] { break }
-    length = max(length, @jobs[other].minutes)
+    length = max(length, @steps[other].minutes)
   }
 
   length
 }
 
-// A job that's too long for a stage keeps all the higher ranks out of it.
+// A step that's too long for a stage keeps all the higher ranks out of it.
 fn Search.within_reach(self, ready: [Size], length: Minutes) -> [Size] {
   if @pipeline.ranks[ready[0]] == @pipeline.ranks[ready[ready.size - 1]] { return ready }
 
-  left_out = ready.first_where(id => @jobs[id].minutes > length) else return ready
+  left_out = ready.first_where(id => @steps[id].minutes > length) else return ready
   ready[..ready.partition_point(id => @pipeline.ranks[id] <= @pipeline.ranks[left_out])]
 }
 
-// The jobs to try as the longest of the next stage. If there are too many, those that are nearly as
-// long as another are left out, since the other's stage has time for them and wastes little.
+// The steps to try as the longest of the next stage. If there are too many, those that are nearly
+// as long as another are left out, since the other's stage has time for them and wastes little.
 fn Search.choose_leaders(self, ready: [Size]) -> List<Size> {
-  var longest_first = ready.sorted_by(id => -Int(@jobs[id].minutes))
-  longest_first.dedup_by(id => (@jobs[id].minutes, @jobs[id].environments[..]))
+  var longest_first = ready.sorted_by(id => -Int(@steps[id].minutes))
+  longest_first.dedup_by(id => (@steps[id].minutes, @steps[id].environments[..]))
   if longest_first.size <= @effort.leaders { return longest_first }
 
   var gap = 1, leaders = @spaced_by(gap, longest_first)
@@ -175,16 +175,16 @@ fn Search.choose_leaders(self, ready: [Size]) -> List<Size> {
     leaders = @spaced_by(gap, longest_first)
   }
 
-  // Even a little waste beside the most urgent job is likely to add to the total.
+  // Even a little waste beside the most urgent step is likely to add to the total.
   leaders.push_unique(ready[0])
   leaders
 }
 
-// Keeps the first job, and each that's at least `gap` minutes shorter than the last one kept.
+// Keeps the first step, and each that's at least `gap` minutes shorter than the last one kept.
 fn Search.spaced_by(self, gap: Int, longest_first: [Size]) -> List<Size> {
   var kept = List<Size>()
   for id in longest_first {
-    if kept.last() is some(last) and @jobs[last].minutes - @jobs[id].minutes < gap { continue }
+    if kept.last() is some(last) and @steps[last].minutes - @steps[id].minutes < gap { continue }
     kept.push(id)
   }
 
@@ -192,11 +192,11 @@ fn Search.spaced_by(self, gap: Int, longest_first: [Size]) -> List<Size> {
 }
 
 // After `first`, this takes each candidate that's short enough and whose environments are free.
-// Taking a job only costs time if it keeps out a rival that would have been the better choice.
+// Taking a step only costs time if it keeps out a rival that would have been the better choice.
 fn Search.fill(self, first: Size, candidates: [Size], length: Minutes) -> Group {
   var members = BitSet.of([first]), kept_out = copy @pipeline.rivals[first]
   for id in candidates {
-    if @jobs[id].minutes > length or kept_out.has(id) { continue }
+    if @steps[id].minutes > length or kept_out.has(id) { continue }
     members.add(id)
     kept_out.add_all(@pipeline.rivals[id])
   }
@@ -204,22 +204,24 @@ fn Search.fill(self, first: Size, candidates: [Size], length: Minutes) -> Group 
   Group { members, length }
 }
 
-// The most urgent job isn't always the one to give an environment to, since it may fit better in a
-// later stage. So this lets in each job that a rival kept out, and does so in the new stages too.
+// The most urgent step isn't always the one to give an environment to, since it may fit better in a
+// later stage. So this lets in each step that a rival kept out, and does so in the new stages too.
 fn Search.add_swaps(self, edit stages: List<Group>, ready: [Size]) {
   var at = 0, swaps = 0
   while at < stages.size {
     Group { members, length } = copy stages[at]
     in_reach = @within_reach(ready, length)
     candidates = members.list() + in_reach
-    longest = members.list().filter(id => @jobs[id].minutes == length)
+    longest = members.list().filter(id => @steps[id].minutes == length)
     for id in in_reach {
       if stages.size >= @effort.choices or swaps >= @effort.swaps { return }
-      job = @jobs[id]
-      if members.has(id) or job.minutes > length { continue }
+      step = @steps[id]
+      if members.has(id) or step.minutes > length { continue }
 
       // Skip a swap that would shorten the stage, since shorter stages have their own leaders.
-      if job.minutes < length and longest.all(other => @pipeline.rivals[id].has(other)) { continue }
+      if step.minutes < length and longest.all(other => @pipeline.rivals[id].has(other)) {
+        continue
+      }
 
       add_if_new(edit stages, @fill(id, candidates, length))
       swaps += 1
@@ -245,7 +247,7 @@ fn Search.cannot_beat(self, other: Draft, draft: Draft, stage: Group) -> Bool {
 }
 
 fn Search.waiting_after(self, draft: Draft, stage: Group) -> i128 {
-  draft.waiting + i128(stage.length) * (@jobs.size - draft.placed.count() - stage.members.count())
+  draft.waiting + i128(stage.length) * (@steps.size - draft.placed.count() - stage.members.count())
 }
 
 fn Search.extend(self, draft: Draft, stage: Group) -> Draft {
@@ -290,7 +292,7 @@ fn Draft.score(self) -> ([i128], Int, i128, Size) {
   (@least_start_sums[..], @least_total, @waiting, @stages)
 }
 
-// Keeps the drafts in order of score. Two that have placed the same jobs have the same future, so
+// Keeps the drafts in order of score. Two that have placed the same steps have the same future, so
 // only the better one stays.
 fn keep_if_promising(edit drafts: List<Draft>, take draft: Draft, limit: Size) {
   at = drafts.partition_point(other => other.score() <= draft.score())

@@ -52,7 +52,7 @@ pub fn first_clash(pipelines: [PipelineEntry]) -> Clash? {
 
 fn key_of(environment: Str) -> Text { environment.trim_chars(" ").lower_ascii() }
 
-// These are in the file's order, which isn't that of the graphs' jobs.
+// These are in the file's order, which isn't that of the graphs' steps.
 fn uses_in(pipelines: [PipelineEntry]) -> List<Use> {
   claim every environment: Text {
     is_named(environment, pipelines) == any use in result { use.environment == environment }

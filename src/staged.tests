@@ -3,10 +3,10 @@ import ./samples { random_pipeline }
 
 test "a file is carried past another job's file of the same name" {
   pipeline = Pipeline("shop", [
-    Job { name: "release", minutes: 1, produces: ["app"] },
-    Job { name: "debug", minutes: 1, produces: ["app"] },
-    Job { name: "ok", minutes: 1, is_approval: true, needs: [0] },
-    Job { name: "deploy", minutes: 1, needs: [2], files_from: [0] },
+    Step { name: "release", minutes: 1, produces: ["app"] },
+    Step { name: "debug", minutes: 1, produces: ["app"] },
+    Step { name: "ok", minutes: 1, is_approval: true, needs: [0] },
+    Step { name: "deploy", minutes: 1, needs: [2], files_from: [0] },
   ])
 
   stages = build(pipeline, place(pipeline, [0, 1, 2, 3])).stages
@@ -18,9 +18,9 @@ test "a file is carried past another job's file of the same name" {
 
 test "a job that received one name from two producers still gets both, in the same order" {
   pipeline = Pipeline("shop", [
-    Job { name: "unit", minutes: 1, produces: ["log"] },
-    Job { name: "browser", minutes: 1, produces: ["log"] },
-    Job { name: "merge", minutes: 1, needs: [1, 0], files_from: [1, 0] },
+    Step { name: "unit", minutes: 1, produces: ["log"] },
+    Step { name: "browser", minutes: 1, produces: ["log"] },
+    Step { name: "merge", minutes: 1, needs: [1, 0], files_from: [1, 0] },
   ])
 
   expect build(pipeline, place_earliest(pipeline)).stages[1].jobs[0].receives

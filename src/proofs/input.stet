@@ -1,4 +1,4 @@
-// Why the graph says what the file said, though its jobs are in another order and linked by ids.
+// Why the graph says what the file said, though its steps are in another order and linked by ids.
 part of input
 
 spec fn has_distinct_names(entries: [JobEntry]) -> Bool {
@@ -13,20 +13,21 @@ spec fn is_reordering(ordered: [JobEntry], entries: [JobEntry]) -> Bool {
     and every entry in entries { ordered.has(entry) }
 }
 
-spec fn is_made_from(job: Job, entry: JobEntry, jobs: [Job]) -> Bool {
-  job.name == entry.name
-    and job.minutes == entry.minutes
-    and job.priority == entry.priority
-    and are_ids_of(job.needs, entry.needs, jobs)
-    and are_same_names(job.environments, entry.exclusive)
-    and are_same_names(job.produces, entry.produces)
-    and are_ids_of(job.files_from, entry.listed_producers() else entry.needs, jobs)
-    and job.omits_files_from == (entry.listed_producers() is none)
+spec fn is_made_from(step: Step, entry: JobEntry, steps: [Step]) -> Bool {
+  step.name == entry.name
+    and step.minutes == entry.minutes
+    and step.priority == entry.priority
+    and are_ids_of(step.needs, entry.needs, steps)
+    and are_same_names(step.environments, entry.exclusive)
+    and are_same_names(step.produces, entry.produces)
+    and are_ids_of(step.files_from, entry.listed_producers() else entry.needs, steps)
+    and step.omits_files_from == (entry.listed_producers() is none)
 }
 
-spec fn are_made_from(jobs: [Job], entries: [JobEntry], approval_names: Set<Name>) -> Bool {
-  jobs.size == entries.size and every id, entry in entries {
-    is_made_from(jobs[id], entry, jobs) and jobs[id].is_approval == approval_names.has(entry.name)
+spec fn are_made_from(steps: [Step], entries: [JobEntry], approval_names: Set<Name>) -> Bool {
+  steps.size == entries.size and every id, entry in entries {
+    is_made_from(steps[id], entry, steps)
+      and steps[id].is_approval == approval_names.has(entry.name)
   }
 }
 
@@ -45,7 +46,7 @@ proof fn graph_has_the_entries(
   unordered: [JobEntry],
   entries: [JobEntry],
   approval_names: Set<Name>,
-  jobs: [Job],
+  steps: [Step],
 ) {
   require unordered.size == written.jobs.size + written.approvals.size
   require every at, job in written.jobs { unordered[at] == job }
@@ -58,20 +59,20 @@ proof fn graph_has_the_entries(
   }
 
   require has_distinct_names(unordered), is_reordering(entries, unordered)
-  require are_made_from(jobs, entries, approval_names)
-  claim has_the_entries(jobs, written)
+  require are_made_from(steps, entries, approval_names)
+  claim has_the_entries(steps, written)
 
   prove every at in 0..unordered.size {
     approval_names.has(unordered[at].name) == (at >= written.jobs.size)
   }
 
   prove every at in 0..unordered.size {
-    every id in 0..jobs.size {
+    every id in 0..steps.size {
       if entries[id] == unordered[at] {
         if at < written.jobs.size {
-          is_that_job(jobs[id], written.jobs[at], jobs)
+          is_that_job(steps[id], written.jobs[at], steps)
         } else {
-          is_that_approval(jobs[id], written.approvals[at - written.jobs.size], jobs)
+          is_that_approval(steps[id], written.approvals[at - written.jobs.size], steps)
         }
       }
     }

@@ -1,7 +1,7 @@
-// Why a job's stage only depends on the jobs whose turns came first, and why that makes it safe.
+// Why a step's stage only depends on the steps whose turns came first, and why that makes it safe.
 part of placement
 
-// Each job whose turn comes before this rank and id is in its first open stage.
+// Each step whose turn comes before this rank and id is in its first open stage.
 spec fn are_settled(
   pipeline: Pipeline,
   rank: Int,
@@ -19,31 +19,31 @@ spec fn differ_only_at(id: Int, before: [Size], after: [Size]) -> Bool {
     and every other, stage in before { other == id or after[other] == stage }
 }
 
-proof fn needs_are_inherited(jobs: [Job], top: Int, id: Int, need: Size) {
-  require 0 <= id < jobs.size and need < id and jobs[id].needs.has(need)
-  claim if depends_on(jobs, top, id) { depends_on(jobs, top, need) }
+proof fn needs_are_inherited(steps: [Step], top: Int, id: Int, need: Size) {
+  require 0 <= id < steps.size and need < id and steps[id].needs.has(need)
+  claim if depends_on(steps, top, id) { depends_on(steps, top, need) }
   decreases top
 
-  if 0 <= top < jobs.size {
-    prove every next in jobs[top].needs {
-      if next < top and depends_on(jobs, next, id) { depends_on(jobs, next, need) }
+  if 0 <= top < steps.size {
+    prove every next in steps[top].needs {
+      if next < top and depends_on(steps, next, id) { depends_on(steps, next, need) }
     } by {
-      needs_are_inherited(jobs, next, id, need)
+      needs_are_inherited(steps, next, id, need)
     }
   }
 }
 
 proof fn needs_go_first(pipeline: Pipeline, id: Int, need: Size) {
-  spec jobs = pipeline.jobs
+  spec steps = pipeline.steps
 
-  require 0 <= id < jobs.size and jobs[id].needs.has(need)
+  require 0 <= id < steps.size and steps[id].needs.has(need)
 
   claim goes_before(pipeline, need, pipeline.ranks[id], id)
 
-  prove every top in 0..jobs.size {
-    if depends_on(jobs, top, id) { depends_on(jobs, top, need) }
+  prove every top in 0..steps.size {
+    if depends_on(steps, top, id) { depends_on(steps, top, need) }
   } by {
-    needs_are_inherited(jobs, top, id, need)
+    needs_are_inherited(steps, top, id, need)
   }
 }
 
@@ -54,13 +54,13 @@ proof fn later_turns_close_nothing(
   before: [Size],
   after: [Size],
 ) {
-  require id < before.size and before.size == pipeline.jobs.size, differ_only_at(id, before, after)
+  require id < before.size and before.size == pipeline.steps.size, differ_only_at(id, before, after)
   require done == id or goes_before(pipeline, done, pipeline.ranks[id], id)
   claim every at: Int {
     is_closed_to(pipeline, done, at, after) == is_closed_to(pipeline, done, at, before)
   }
 
-  if pipeline.jobs[done].needs.has(id) { needs_go_first(pipeline, done, id) }
+  if pipeline.steps[done].needs.has(id) { needs_go_first(pipeline, done, id) }
 }
 
 proof fn one_more_is_settled(
@@ -70,7 +70,7 @@ proof fn one_more_is_settled(
   before: [Size],
   after: [Size],
 ) {
-  require id < before.size and before.size == pipeline.jobs.size, differ_only_at(id, before, after)
+  require id < before.size and before.size == pipeline.steps.size, differ_only_at(id, before, after)
   require are_settled(pipeline, pipeline.ranks[id], id, wishes, before)
   require not is_closed_to(pipeline, id, after[id], before)
   require every at in wishes[id]..after[id] { is_closed_to(pipeline, id, at, before) }
