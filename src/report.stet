@@ -18,20 +18,17 @@ pub fn render(migrations: [Migration]) -> Text {
 }
 
 // `before` goes by the old ids, and `earliest` has each step's stage before any was shifted.
-data Times { before: OldRun, after: Timeline, earliest: List<Size> }
+data Times { before: Timeline, after: Timeline, earliest: List<Size> }
 
 fn sections_for(migration: Migration) -> List<Text> {
-  times = Times {
-    before: timing.in_graph(migration.before),
-    after: migration.timeline(),
-    earliest: place_earliest(migration.remaining),
-  }
-
+  OldRun { timeline: before, turns } = timing.in_graph(migration.before)
+  earliest = place_earliest(migration.remaining)
+  times = Times { before, after: migration.timeline(), earliest }
   [
     summary(migration, times),
     priority_jobs(migration, times),
     schedule(migration, times),
-    reordered_environments(migration, times),
+    reordered_environments(migration, turns),
     carried_files(migration),
     jobs_without_files(migration),
     section(
@@ -114,9 +111,9 @@ fn schedule(migration: Migration, times: Times) -> Text {
   section("Schedule", aligned.lines().map(line => copy line))
 }
 
-fn reordered_environments(migration: Migration, times: Times) -> Text {
+fn reordered_environments(migration: Migration, old_turns: [Size]) -> Text {
   steps = migration.remaining.steps
-  turns = migration.old_ids.map(old_id => times.before.turns[old_id])
+  turns = migration.old_ids.map(old_id => old_turns[old_id])
   var lines = List<Text>()
   for change in reorderings(migration, turns) {
     lines.push(change.environment)

@@ -6,7 +6,7 @@ import ./placement { stage_count }
 pub data Timeline { starts: List<Int>, total: Int }
 
 // `turns` counts the steps that started before each one, since several can start in one minute.
-pub data OldRun { starts: List<Int>, total: Int, turns: List<Size> }
+pub data OldRun { timeline: Timeline, turns: List<Size> }
 
 // In the old service, a step starts once its needs have finished and its environments are free.
 pub fn in_graph(pipeline: Pipeline) -> OldRun {
@@ -26,7 +26,7 @@ pub fn in_graph(pipeline: Pipeline) -> OldRun {
     for rival in pipeline.rivals[turn.id].iter() { free_at[rival] = max(free_at[rival], end) }
   }
 
-  OldRun { starts, total, turns }
+  OldRun { timeline: Timeline { starts, total }, turns }
 }
 
 // The order of these fields gives a free environment to the step that has been ready longest.

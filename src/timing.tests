@@ -8,7 +8,8 @@ test "stages make a job wait for a slower one that it doesn't need" {
     Step { name: "next", minutes: 5, needs: [0] },
   ])
 
-  expect in_graph(pipeline) == OldRun { starts: [0, 0, 1], total: 10, turns: [0, 1, 2] }
+  expect in_graph(pipeline)
+    == OldRun { timeline: Timeline { starts: [0, 0, 1], total: 10 }, turns: [0, 1, 2] }
   expect in_stages(pipeline.steps, [0, 0, 1]) == Timeline { starts: [0, 0, 10], total: 15 }
 }
 
@@ -20,7 +21,8 @@ test "an environment goes to the job that has waited longest" {
     Step { name: "patient", minutes: 3, environments: ["staging"] },
   ])
 
-  expect in_graph(pipeline) == OldRun { starts: [0, 0, 13, 10], total: 14, turns: [0, 1, 3, 2] }
+  expect in_graph(pipeline)
+    == OldRun { timeline: Timeline { starts: [0, 0, 13, 10], total: 14 }, turns: [0, 1, 3, 2] }
 }
 
 // Runs the old service a minute at a time.
@@ -52,10 +54,10 @@ fn model_starts(steps: [Step]) -> Map<Int, Int> {
 
 test "the old times match a clock that ticks" (seed: u64) {
   pipeline = random_pipeline(seed, 10)
-  timeline = in_graph(pipeline)
+  OldRun { timeline, turns } = in_graph(pipeline)
   starts = model_starts(pipeline.steps)
   for id, start in starts { expect timeline.starts[id] == start }
-  for turn, id in starts.keys() { expect timeline.turns[id] == turn }
+  for turn, id in starts.keys() { expect turns[id] == turn }
   expect starts.map((id, start) => start + pipeline.steps[id].minutes).max() == timeline.total
 }
 
