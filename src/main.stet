@@ -1,6 +1,5 @@
 // restage INPUT OUTPUT
 import cli
-import file_details
 import io
 import json
 import system
@@ -8,6 +7,7 @@ import ./conversion
 import ./migration { Migration }
 import ./report
 import ./staged
+import ./standard_output
 
 // Converts pipelines whose jobs form a graph into sequential stages, and reports what that costs.
 data Options {
@@ -65,7 +65,7 @@ fn save(options: Options, migrations: [Migration]) {
   }
 
   // Nor does it replace the file that the report is about to be printed to.
-  claim before write_output(path, _) { would_replace_report(path) returned false }
+  claim before write_output(path, _) { standard_output.would_replace_report(path) returned false }
 
   claim if succeeds { write_output returned _ }
 
@@ -73,33 +73,12 @@ fn save(options: Options, migrations: [Migration]) {
     fail Failure.cannot_start("the output would overwrite the input")
   }
 
-  if would_replace_report(options.output.path()) {
+  if standard_output.would_replace_report(options.output.path()) {
     fail Failure.cannot_start("the output would overwrite the report")
   }
 
   document = staged.OutputDocument { pipelines: migrations.map(migration => migration.after) }
   write_output(options.output.path(), staged.to_json(document))
-}
-
-// Only a regular file is replaced. A device, a pipe or an open stream takes both in turn.
-fn would_replace_report(output: Path) -> Bool {
-  io.stat(output)?.kind == :file
-    and io.is_same_file(output, "/dev/stdout")
-    and not is_stream(output)
-}
-
-// /dev/stdout and its like are links to whichever file their stream is redirected to, so only their
-// names tell them from other links to it.
-fn is_stream(path: Path) -> Bool {
-  io.stat_no_follow(path)?.kind == :link
-    and (is_stream_name(path.display()) or is_stream_name(file_details.link_target(path)))
-}
-
-fn is_stream_name(path: [u8]) -> Bool {
-  (folder, name) = path.cut_last('/')
-  path.ends_with("/dev/stdout")
-    or path.ends_with("/dev/stderr")
-    or (folder.ends_with("/fd") and name?.to_u64() is not none)
 }
 
 fn write_output(path: Path, contents: Str) {
