@@ -9,8 +9,7 @@ import ./document {
 }
 import ./input
 import ./migration { Migration }
-import ./pipeline { Step, depends_on }
-import ./retirement { depending_is_transitive }
+import ./pipeline { Step, depending_is_transitive, depends_on }
 import ./rules
 import ./spelling
 import ./staged { Stage }

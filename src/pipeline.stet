@@ -1,4 +1,6 @@
 // A pipeline as the old service runs it: a graph of steps. A step's id is its position in the list.
+part proofs/pipeline
+
 import bitset { BitSet }
 
 pub type Minutes = u32

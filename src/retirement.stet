@@ -3,7 +3,9 @@
 part proofs/retirement
 
 import bitset { BitSet }
-import ./pipeline { Step, Pipeline, depends_on, leads_to }
+import ./pipeline {
+  Step, Pipeline, dependencies_are_earlier, depending_is_transitive, depends_on, leads_to,
+}
 import ./transfers { File, is_produced_by_any }
 
 // The steps that remain, in the order that they had, and the id that each had in the old graph.

@@ -19,20 +19,6 @@ spec fn differ_only_at(id: Int, before: [Size], after: [Size]) -> Bool {
     and every other, stage in before { other == id or after[other] == stage }
 }
 
-proof fn needs_are_inherited(steps: [Step], top: Int, id: Int, need: Size) {
-  require 0 <= id < steps.size and need < id and steps[id].needs.has(need)
-  claim if depends_on(steps, top, id) { depends_on(steps, top, need) }
-  decreases top
-
-  if 0 <= top < steps.size {
-    prove every next in steps[top].needs {
-      if next < top and depends_on(steps, next, id) { depends_on(steps, next, need) }
-    } by {
-      needs_are_inherited(steps, next, id, need)
-    }
-  }
-}
-
 proof fn needs_go_first(pipeline: Pipeline, id: Int, need: Size) {
   spec steps = pipeline.steps
 
@@ -43,7 +29,7 @@ proof fn needs_go_first(pipeline: Pipeline, id: Int, need: Size) {
   prove every top in 0..steps.size {
     if depends_on(steps, top, id) { depends_on(steps, top, need) }
   } by {
-    needs_are_inherited(steps, top, id, need)
+    depending_is_transitive(steps, top, id, need)
   }
 }
 

@@ -38,35 +38,6 @@ spec fn are_enough(needs: [Size], id: Int, old_ids: [Size], old_steps: [Step]) -
     }
 }
 
-proof fn dependencies_are_earlier(steps: [Step], id: Int, other: Int) {
-  claim if depends_on(steps, id, other) { other < id }
-  decreases id
-
-  if 0 <= id < steps.size {
-    prove every need in steps[id].needs {
-      if need < id and depends_on(steps, need, other) { other < need }
-    } by {
-      dependencies_are_earlier(steps, need, other)
-    }
-  }
-}
-
-pub proof fn depending_is_transitive(steps: [Step], id: Int, middle: Int, other: Int) {
-  claim if depends_on(steps, id, middle) and depends_on(steps, middle, other) {
-    depends_on(steps, id, other)
-  }
-
-  decreases id
-
-  if 0 <= id < steps.size and depends_on(steps, middle, other) {
-    prove every need in steps[id].needs {
-      if need < id and depends_on(steps, need, middle) { depends_on(steps, need, other) }
-    } by {
-      depending_is_transitive(steps, need, middle, other)
-    }
-  }
-}
-
 proof fn dependency_is_kept(before: Pipeline, steps: [Step], old_ids: [Size], id: Int, other: Int) {
   require steps.size == old_ids.size, 0 <= id < steps.size, 0 <= other < steps.size
   require are_remaining(old_ids, before)
