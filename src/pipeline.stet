@@ -76,6 +76,9 @@ pub fn Pipeline.new(
   take steps: List<Step>,
   take retired: List<Text> = [],
 ) -> Pipeline {
+  // The order comes from a library that isn't proved, so it's checked here on every run. A spec
+  // function can't run, which is why these spell out `needs_come_first` and `names_differ`. The
+  // claims on Pipeline prove that they ask at least as much.
   require every id, step in steps {
     every need in step.needs { need < id }
   }

@@ -1,5 +1,5 @@
 // Chooses the stages for a pipeline.
-import ./pipeline { Step, Pipeline, has_no_priorities, unranked }
+import ./pipeline { Step, Pipeline, unranked }
 import ./placement { is_safe, place, place_earliest, respects_priorities }
 import ./search
 import ./timing { Timeline }
@@ -42,11 +42,6 @@ fn adapt(pipeline: Pipeline, stage_of: [Size]) -> List<Size> {
 // Steps only leave their earliest stages if that's an improvement.
 pub fn choose_stages(pipeline: Pipeline) -> List<Size> {
   claim is_safe(pipeline.steps, result) and respects_priorities(pipeline, result)
-  claim if has_no_priorities(pipeline.steps) {
-    timing.in_stages(pipeline.steps, result).total
-      <= timing.in_stages(pipeline.steps, place_earliest(pipeline)).total
-  }
-
   claim result == place_earliest(pipeline)
     or is_better(
       pipeline.steps,
