@@ -23,7 +23,7 @@ fn Search.improve_on(self, known: Draft) -> Draft? {
   for count in 0..@steps.size {
     for _, draft in replace(edit by_placed[count], Map()) {
       if may_give_up and tried > stage_budget { return none }
-      for stage in @all_stages(draft.ready) {
+      for stage in next_stages.full_stages(@pipeline, draft.ready) {
         tried += 1
         longer = @extend(draft, stage)
         if longer.least_times() >= known.least_times() { continue }
@@ -39,44 +39,3 @@ fn Search.improve_on(self, known: Draft) -> Draft? {
 }
 
 fn Draft.least_times(self) -> ([i128], Int) { (@least_start_sums[..], @least_total) }
-
-// Holding back a step that fits in a stage gains nothing, so these are just the full stages.
-fn Search.all_stages(self, ready: [Size]) -> List<Group> {
-  var stages = List<Group>()
-  for length in Set.of(ready.map(id => @steps[id].minutes)) {
-    short_enough = @within_reach(ready, length).filter(id => @steps[id].minutes <= length)
-    for members in @full_sets(short_enough, []) {
-      if members.any(id => @steps[id].minutes == length) {
-        stages.push(Group { members: BitSet.of(members), length })
-      }
-    }
-  }
-
-  stages
-}
-
-// Lists the sets of `open` steps that have no two rivals, and leave room for no other step, whether
-// it's open or `skipped`. This is the Bron-Kerbosch algorithm.
-fn Search.full_sets(self, take open: List<Size>, take skipped: List<Size>) -> List<List<Size>> {
-  var sets = List<List<Size>>()
-  if open.is_empty() and skipped.is_empty() { sets.push([]) }
-
-  // Each set has this step or one of its rivals.
-  pivot = copy (skipped.first() else open.first()) else return sets
-  for id in open.filter(id => @excludes(pivot, id)) {
-    rest = @full_sets(
-      open.filter(other => not @excludes(id, other)),
-      skipped.filter(other => not @excludes(id, other)),
-    )
-    sets.append(rest.map(set => set + [id]))
-    open.retain(other => other != id)
-    skipped.push(id)
-  }
-
-  sets
-}
-
-// Whether a stage that takes the one step can't go on to take the other.
-fn Search.excludes(self, id: Size, other: Size) -> Bool {
-  id == other or @pipeline.rivals[id].has(other)
-}

@@ -4,6 +4,7 @@
 // stage is at least as long as their longest step, its second longest as their second, and so on. A
 // profile lists such minimums, longest first.
 import bitset { BitSet }
+import ./environments { find_users }
 import ./pipeline { Step, Minutes }
 
 type Profile = List<Int>
@@ -20,18 +21,16 @@ pub type Outlook {
 // The bound leaves out the `ignored` steps, and so any chain that passes through one is cut there.
 pub fn Outlook.new(steps: [Step], ignored: BitSet = BitSet()) -> Outlook {
   var profiles = List<Profile>.filled(steps.size, [])
-  var users = Map<Text, List<Size>>()
   for id, step in reverse steps {
     if ignored.has(id) { continue }
     at = profiles[id].partition_point(minutes => minutes >= step.minutes)
     profiles[id].insert(at, step.minutes)
     profile = profiles[id]
     for need in step.needs { raise(edit profiles[need], profile) }
-    for environment in step.environments { users.get_or_insert(environment, []).push(id) }
   }
 
   // Environments that have the same jobs say the same, so one of them will do.
-  groups = Set.of(users.values()).keys()
+  groups = Set.of(find_users(steps, ignored.complement(steps.size).list()).values()).keys()
   Outlook { profiles, users: longest_first(steps, groups), environment_count: groups.size }
 }
 

@@ -2,6 +2,7 @@
 part proofs/pipeline
 
 import bitset { BitSet }
+import ./environments { find_rivals, lists_rivals }
 
 pub type Minutes = u32
 pub type Priority = Int where 1 <= it <= 99  // The most important is 1.
@@ -117,6 +118,8 @@ pub fn Pipeline.new(
   }
 }
 
+pub fn ids_of(steps: [Step]) -> List<Size> { List.filled_by(steps.size, id => Size(id)) }
+
 pub fn Pipeline.has_priorities(self) -> Bool {
   claim result == not has_no_priorities(@steps)
 
@@ -215,66 +218,4 @@ fn find_ranks(steps: [Step], upstream: [BitSet]) -> List<Rank> {
   }
 
   ranks
-}
-
-pub spec fn are_rivals(a: Step, b: Step) -> Bool {
-  any environment in a.environments { b.environments.has(environment) }
-}
-
-spec fn lists_rivals(rivals: [BitSet], steps: [Step]) -> Bool {
-  rivals.size == steps.size and every id, set in rivals {
-    every other, step in steps { set.has(other) == are_rivals(steps[id], step) }
-  }
-}
-
-// A job may lock hundreds of environments, so their names are looked up once, here, and not for
-// each pair of jobs.
-fn find_rivals(steps: [Step]) -> List<BitSet> {
-  claim lists_rivals(result, steps)
-
-  users = find_users(steps)
-  steps.map(step => users_of_any(step.environments, users))
-}
-
-// Each environment's jobs.
-type Users = Map<Text, BitSet>
-
-spec fn is_listed(id: Int, environment: Text, users: Users) -> Bool {
-  users.get(environment) is some(set) and set.has(id)
-}
-
-fn find_users(steps: [Step]) -> Users {
-  claim every name: Text {
-    every id, step in steps { is_listed(id, name, result) == step.environments.has(name) }
-  }
-
-  var users: Users = Map()
-  for id, step in steps {
-    for at, environment in step.environments {
-      invariant every name: Text {
-        every other, user in steps {
-          is_listed(other, name, users)
-            == ((other < id and user.environments.has(name))
-              or (other == id and step.environments[..at].has(name)))
-        }
-      }
-
-      users.get_or_insert(environment, BitSet()).add(id)
-    }
-  }
-
-  users
-}
-
-fn users_of_any(environments: [Text], users: Users) -> BitSet {
-  claim every id: Int {
-    result.has(id) == any name in environments { is_listed(id, name, users) }
-  }
-
-  var set = BitSet()
-  for environment in environments {
-    set.add_all(users.get(environment) else panic("each environment has its users"))
-  }
-
-  set
 }

@@ -1,7 +1,8 @@
 // Assigns steps to stages. An assignment, `stage_of`, lists each step's stage, counting from 0.
 part proofs/placement
 
-import ./pipeline { Step, Pipeline, are_rivals, depending_is_transitive, depends_on, unranked }
+import ./environments { are_rivals }
+import ./pipeline { Step, Pipeline, depending_is_transitive, depends_on, unranked }
 
 pub spec fn follows_needs(steps: [Step], stage_of: [Size]) -> Bool {
   stage_of.size == steps.size and every id, step in steps {

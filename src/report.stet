@@ -148,11 +148,11 @@ fn jobs_without_files(migration: Migration) -> Text {
   section("Jobs that follow an approval and receive no files", lines)
 }
 
-fn blockers(migration: Migration, is_listed: fn(Step) -> Bool) -> List<Text> {
+fn blockers(migration: Migration, is_included: fn(Step) -> Bool) -> List<Text> {
   steps = migration.remaining.steps
   var lines = List<Text>()
   for id in migration.in_stage_order() {
-    if not is_listed(steps[id]) { continue }
+    if not is_included(steps[id]) { continue }
     blocked = newly_blocked(migration, id)
     names = blocked.sorted_by(other => migration.stage_of[other]).map(other => steps[other].name)
     if not names.is_empty() { lines.push("{steps[id].name} blocks {names.join(", ")}") }

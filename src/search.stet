@@ -8,8 +8,9 @@
 part exhaustive
 
 import bitset { BitSet }
+import ./next_stages { Group }
 import ./outlook { Outlook }
-import ./pipeline { Step, Minutes, Pipeline, Rank, unranked }
+import ./pipeline { Step, Pipeline, Rank, ids_of, unranked }
 import ./priorities
 
 // This is roughly how many steps and needs a search may look at. It isn't a time, so that the same
@@ -61,7 +62,7 @@ type Search {
 pub fn propose(pipeline: Pipeline) -> List<Size> {
   steps = pipeline.steps
   ranks = pipeline.ranks
-  ids = List.filled_by(steps.size, id => Size(id))
+  ids = ids_of(steps)
   outlooks = Map.of(Set.of(ranks).keys(), rank => (rank, priorities.outlook_for(pipeline, rank)))
   urgency = ids.map(id => outlook_of(outlooks, ranks[id]).minutes_from(id))
   by_urgency = ids.sorted_by(id => (ranks[id], -urgency[id]))
@@ -96,10 +97,13 @@ fn Search.run(self) -> Draft {
   for count in 0..@steps.size {
     drafts = replace(edit by_placed[count], [])
     for draft in drafts {
-      var stages = @next_stages(draft)
+      var stages = next_stages.promising(@pipeline, draft.ready, @effort.leaders)
 
       // Where drafts are being dropped already, swaps would crowd out better ones with near copies.
-      if drafts.size < @effort.drafts { @add_swaps(edit stages, draft.ready) }
+      if drafts.size < @effort.drafts {
+        next_stages.add_swaps(@pipeline, edit stages, draft.ready, @effort.choices, @effort.swaps)
+      }
+
       for stage in stages {
         edit kept = by_placed[count + stage.members.count()]
         if kept.get(@effort.drafts - 1) is some(last) and @cannot_beat(last, draft, stage) {
@@ -128,113 +132,6 @@ fn Search.worth_trying(self, placed: BitSet, take ready: List<Size>) -> List<Siz
   is_queued = BitSet.of(queued)
   allowed.retain(id => id == shortest or not is_queued.has(id))
   allowed
-}
-
-// Steps that can run side by side. The longest of them takes `length` minutes.
-data Group { members: BitSet, length: Minutes }
-
-fn Search.next_stages(self, draft: Draft) -> List<Group> {
-  var stages = List<Group>()
-  for leader in @choose_leaders(draft.ready) {
-    length = @least_length(leader, draft.ready)
-    add_if_new(edit stages, @fill(leader, @within_reach(draft.ready, length), length))
-  }
-
-  stages
-}
-
-// A step's stage has to take all the ready steps of lower ranks too.
-fn Search.least_length(self, id: Size, ready: [Size]) -> Minutes {
-  var length = @steps[id].minutes
-  for other in ready {
-    if @pipeline.ranks[other] >= @pipeline.ranks[id] { break }
-    length = max(length, @steps[other].minutes)
-  }
-
-  length
-}
-
-// A step that's too long for a stage keeps all the higher ranks out of it.
-fn Search.within_reach(self, ready: [Size], length: Minutes) -> [Size] {
-  if @pipeline.ranks[ready[0]] == @pipeline.ranks[ready[ready.size - 1]] { return ready }
-
-  left_out = ready.first_where(id => @steps[id].minutes > length) else return ready
-  ready[..ready.partition_point(id => @pipeline.ranks[id] <= @pipeline.ranks[left_out])]
-}
-
-// The steps to try as the longest of the next stage. If there are too many, those that are nearly
-// as long as another are left out, since the other's stage has time for them and wastes little.
-fn Search.choose_leaders(self, ready: [Size]) -> List<Size> {
-  var longest_first = ready.sorted_by(id => -Int(@steps[id].minutes))
-  longest_first.dedup_by(id => (@steps[id].minutes, @steps[id].environments[..]))
-  if longest_first.size <= @effort.leaders { return longest_first }
-
-  var gap = 1, leaders = @spaced_by(gap, longest_first)
-  while leaders.size > @effort.leaders {
-    gap += gap.ceil_div(8)
-    leaders = @spaced_by(gap, longest_first)
-  }
-
-  // Even a little waste beside the most urgent step is likely to add to the total.
-  leaders.push_unique(ready[0])
-  leaders
-}
-
-// Keeps the first step, and each that's at least `gap` minutes shorter than the last one kept.
-fn Search.spaced_by(self, gap: Int, longest_first: [Size]) -> List<Size> {
-  var kept = List<Size>()
-  for id in longest_first {
-    if kept.last() is some(last) and @steps[last].minutes - @steps[id].minutes < gap { continue }
-    kept.push(id)
-  }
-
-  kept
-}
-
-// After `first`, this takes each candidate that's short enough and whose environments are free.
-// Taking a step only costs time if it keeps out a rival that would have been the better choice.
-fn Search.fill(self, first: Size, candidates: [Size], length: Minutes) -> Group {
-  var members = BitSet.of([first]), kept_out = copy @pipeline.rivals[first]
-  for id in candidates {
-    if @steps[id].minutes > length or kept_out.has(id) { continue }
-    members.add(id)
-    kept_out.add_all(@pipeline.rivals[id])
-  }
-
-  Group { members, length }
-}
-
-// The most urgent step isn't always the one to give an environment to, since it may fit better in a
-// later stage. So this lets in each step that a rival kept out, and does so in the new stages too.
-fn Search.add_swaps(self, edit stages: List<Group>, ready: [Size]) {
-  var at = 0, swaps = 0
-  while at < stages.size {
-    Group { members, length } = copy stages[at]
-    in_reach = @within_reach(ready, length)
-    candidates = members.list() + in_reach
-    longest = members.list().filter(id => @steps[id].minutes == length)
-    for id in in_reach {
-      if stages.size >= @effort.choices or swaps >= @effort.swaps { return }
-      step = @steps[id]
-      if members.has(id) or step.minutes > length { continue }
-
-      // Skip a swap that would shorten the stage, since shorter stages have their own leaders.
-      if step.minutes < length and longest.all(other => @pipeline.rivals[id].has(other)) {
-        continue
-      }
-
-      add_if_new(edit stages, @fill(id, candidates, length))
-      swaps += 1
-    }
-
-    at += 1
-  }
-}
-
-fn add_if_new(edit stages: List<Group>, take stage: Group) {
-  key = stage.members.key()
-  is_known = stages.any(other => other.length == stage.length and other.members.key() == key)
-  if not is_known { stages.push(stage) }
 }
 
 // Extending a draft is the slow part of the search, and most of the results would be dropped. Once
