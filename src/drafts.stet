@@ -1,7 +1,7 @@
 // A draft is the first stages of a plan. This adds stages to drafts, and scores them.
 import bitset { BitSet }
 import ./next_stages { Group }
-import ./outlook { Outlook }
+import ./outlook { Outlook, Profile, most_saved }
 import ./pipeline { Pipeline, Rank, ids_of, unranked }
 import ./priorities
 
@@ -9,6 +9,7 @@ pub type Draft {
   pub readonly placed: BitSet,
   pub readonly stage_of: List<Size>,  // This only has a meaning for the placed steps.
   ready: List<Size>,  // These are all the ready steps, and the most urgent is first.
+  profile: Profile = [],  // This is of the steps that are left, in the lowest rank that has any.
   stages: Size = 0,
   minutes: Int = 0,
   least_total: Int = 0,  // No plan that begins with these stages is quicker than this.
@@ -70,7 +71,18 @@ pub fn Drafter.first_draft(self) -> Draft {
 }
 
 fn Drafter.ready_after(self, placed: BitSet) -> List<Size> {
-  @by_urgency.filter(id => not placed.has(id) and @pipeline.is_ready(id, placed))
+  var ready = copy @by_urgency
+  ready.retain(id => not placed.has(id) and @pipeline.is_ready(id, placed))
+  ready
+}
+
+// Only a stage with a step that others need can make any more of them ready.
+fn Drafter.ready_next(self, draft: Draft, stage: Group, placed: BitSet) -> List<Size> {
+  if stage.members.has_any(@needed) { return @ready_after(placed) }
+
+  var ready = copy draft.ready
+  ready.retain(id => not stage.members.has(id))
+  ready
 }
 
 // The ready steps that a best plan may run next. One that's a rival of all that are left gets a
@@ -92,14 +104,14 @@ pub fn Drafter.extend(self, draft: Draft, stage: Group) -> Draft {
     stage_of[id] = draft.stages
   }
 
-  ready = @ready_after(placed)
+  ready = @ready_next(draft, stage, placed)
   minutes = draft.minutes + stage.length
-  var minutes_left = 0, waits = List<Int>()
+  var profile: Profile = [], waits = List<Int>()
   if ready.first() is some(first) {
     rank = @pipeline.ranks[first]
-    minutes_left = outlook_of(@outlooks, rank).minutes_left(placed, ready)
+    profile = outlook_of(@outlooks, rank).profile_left(placed, ready)
     if rank != unranked {
-      waits = priorities.least_waits(@pipeline, placed, rank, minutes_left)
+      waits = priorities.least_waits(@pipeline, placed, rank, profile.sum())
     }
   }
 
@@ -114,9 +126,10 @@ pub fn Drafter.extend(self, draft: Draft, stage: Group) -> Draft {
     placed,
     stage_of,
     ready,
+    profile,
     stages: draft.stages + 1,
     minutes,
-    least_total: minutes + minutes_left,
+    least_total: minutes + profile.sum(),
     waiting: draft.waiting_after(stage),
     start_sums,
     least_start_sums,
@@ -124,11 +137,17 @@ pub fn Drafter.extend(self, draft: Draft, stage: Group) -> Draft {
 }
 
 // Extending a draft is the slow part of the search, and most of the results would be dropped. Once
-// the priority jobs are placed their starts are fixed, and a new stage never lowers the bound.
+// the priority jobs are placed their starts are fixed, and the stage's length bounds the total.
 pub fn Drafter.cannot_beat(self, other: Draft, draft: Draft, stage: Group) -> Bool {
   if @pipeline.ranks[draft.ready[0]] != unranked { return false }
 
-  at_best = Score { ..draft.score(), waiting: draft.waiting_after(stage), stages: draft.stages + 1 }
+  total = draft.least_total + stage.length - most_saved(draft.profile, stage.length)
+  at_best = Score {
+    least_times: Times { start_sums: draft.start_sums, total },
+    waiting: draft.waiting_after(stage),
+    stages: draft.stages + 1,
+  }
+
   other.score() <= at_best
 }
 

@@ -74,7 +74,7 @@ fn spaced_by(steps: [Step], gap: Int, longest_first: [Size]) -> List<Size> {
 fn fill(pipeline: Pipeline, first: Size, in_order: [Size], length: Minutes) -> Group {
   var members = BitSet.of([first]), kept_out = copy pipeline.rivals[first]
   for id in in_order {
-    if pipeline.steps[id].minutes > length or kept_out.has(id) { continue }
+    if kept_out.has(id) or pipeline.steps[id].minutes > length { continue }
     members.add(id)
     kept_out.add_all(pipeline.rivals[id])
   }

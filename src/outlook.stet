@@ -7,7 +7,7 @@ import bitset { BitSet }
 import ./environments { find_users }
 import ./pipeline { Step, Minutes }
 
-type Profile = List<Int>
+pub type Profile = List<Int>
 
 // A job, and the numbers that an outlook has given to its environments.
 data User { id: Size, minutes: Minutes, environments: List<u32> }
@@ -51,7 +51,7 @@ fn longest_first(steps: [Step], groups: [List<Size>]) -> List<User> {
 pub fn Outlook.minutes_from(self, id: Size) -> Int { @profiles[id].sum() }
 
 // `ready` has the steps that aren't placed, but whose needs all are.
-pub fn Outlook.minutes_left(self, placed: BitSet, ready: [Size]) -> Int {
+pub fn Outlook.profile_left(self, placed: BitSet, ready: [Size]) -> Profile {
   var profile: Profile = []
   for id in ready { raise(edit profile, @profiles[id]) }
 
@@ -71,7 +71,13 @@ pub fn Outlook.minutes_left(self, placed: BitSet, ready: [Size]) -> Int {
     at += 1
   }
 
-  profile.sum()
+  profile
+}
+
+// The most that a stage of this length can take off a profile's sum. It takes one step at most from
+// each chain and environment, so the longer minimums stay, and each other is at least the next.
+pub fn most_saved(profile: Profile, length: Minutes) -> Int {
+  profile.get(profile.partition_point(minutes => minutes > length)) else 0
 }
 
 fn raise(edit profile: Profile, other: [Int]) {

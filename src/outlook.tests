@@ -13,22 +13,27 @@ test "the bound combines chains and environments" {
 
   outlook = Outlook(steps)
   expect outlook.minutes_from(0) == 6 + 4
-  expect outlook.minutes_left(BitSet(), [0, 2, 3, 4]) == 9 + 4 + 1
-  expect outlook.minutes_left(BitSet.of([0, 2]), [1, 3, 4]) == 6 + 1
-  expect outlook.minutes_left(BitSet.of([0, 1, 2, 3, 4]), []) == 0
+  expect outlook.profile_left(BitSet(), [0, 2, 3, 4]).sum() == 9 + 4 + 1
+  expect outlook.profile_left(BitSet.of([0, 2]), [1, 3, 4]).sum() == 6 + 1
+  expect outlook.profile_left(BitSet.of([0, 1, 2, 3, 4]), []).sum() == 0
 }
 
 // The search relies on this to drop a draft without working out its bound.
-test "the bound never falls by more than the stage that was added" (seed: u64) {
+test "the bound never falls by more than `most_saved`, or than the stage that was added" (
+  seed: u64,
+) {
   pipeline = each(random_pipeline(seed, 12), crowded_pipeline(seed, 12))
   (steps, stage_of) = (pipeline.steps, place_earliest(pipeline))
   ids = List.filled_by(steps.size, id => Size(id))
   lengths = timing.stage_minutes(steps, stage_of)
-  least_totals = List.filled_by(lengths.size + 1, at => {
+  profiles = List.filled_by(lengths.size + 1, at => {
     placed = BitSet.of(ids.filter(id => stage_of[id] < at))
     ready = ids.filter(id => not placed.has(id) and pipeline.is_ready(id, placed))
-    lengths[..at].sum() + Outlook(steps).minutes_left(placed, ready)
+    Outlook(steps).profile_left(placed, ready)
   })
 
-  expect least_totals.is_sorted()
+  for at, length in lengths {
+    saved = most_saved(profiles[at], Minutes(length))
+    expect profiles[at].sum() - profiles[at + 1].sum() <= saved and saved <= length
+  }
 }

@@ -221,7 +221,7 @@ test "the search's lower bound is never above the best possible time" (seed: u64
   steps = crowded_pipeline(seed, 7).steps
   ready = List.filled_by(steps.size, id => Size(id)).filter(id => steps[id].needs.is_empty())
   (best, _) = best_possible(steps) else panic("every pipeline has a plan")
-  expect Outlook(steps).minutes_left(BitSet(), ready) <= best
+  expect Outlook(steps).profile_left(BitSet(), ready).sum() <= best
 }
 
 test "jobs only leave their earliest stages if that saves time or waiting" {
