@@ -1,7 +1,10 @@
-// Pipelines for the other modules' tests.
+// Pipelines, and reports on them, for the other modules' tests.
 import random
+import ./conversion
 import ./input
+import ./migration { Migration }
 import ./pipeline { Step, Minutes, Pipeline, Priority }
+import ./report
 
 // Has few durations and environments, so that ties and clashes are common.
 pub fn random_pipeline(seed: u64, step_count: Size) -> Pipeline {
@@ -170,4 +173,11 @@ pub fn prioritized(pipeline: Pipeline, seed: u64) -> Pipeline {
   }
 
   Pipeline(pipeline.name, steps)
+}
+
+pub fn report_on(steps: [Step]) -> Text { report.render([Migration(Pipeline("shop", steps))]) }
+
+pub fn report_on_entries(jobs: [Str], approvals: [Str]) -> Text {
+  members = `"jobs": [` + jobs.join(",") + `], "approvals": [` + approvals.join(",") + `]`
+  report.render(conversion.convert(`{"pipelines": [{"name": "shop", ` + members + `}]}`))
 }
