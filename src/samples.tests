@@ -124,35 +124,50 @@ pub fn tight_pipeline(seed: u64, step_count: Size) -> Pipeline {
   Pipeline("tight", steps)
 }
 
-// Sixteen jobs whose best first stages look unpromising. They're given in any order, and each
-// one's duration is changed by up to `spread` minutes.
-pub fn tricky_pipeline(seed: u64, spread: Size) -> Pipeline {
-  // Each has a name, its minutes, its environments and its needs.
-  var steps: List<(Text, Int, Text, Text)> = [
-    ("s0_0", 30, "f a", ""),
-    ("s0_2", 29, "c", ""),
-    ("s1_0", 10, "e", "s0_0"),
-    ("s1_1", 7, "a", ""),
-    ("s1_2", 10, "f d", ""),
-    ("s1_3", 6, "b c", "s0_0"),
-    ("s2_0", 60, "c", "s1_0"),
-    ("s2_1", 49, "a e", ""),
-    ("s2_2", 54, "f b", ""),
-    ("s2_6", 45, "", "s0_2"),
-    ("s3_0", 3, "a", "s2_6 s2_0"),
-    ("s3_4", 2, "d", ""),
-    ("s4_0", 60, "e b", "s0_0 s3_0"),
-    ("s4_1", 36, "a", ""),
-    ("s4_3", 58, "f", ""),
-    ("s4_5", 59, "", ""),
-  ]
+// The environments and the needs are names with spaces between them.
+data Row { name: Text, minutes: Int, environments: Text = "", needs: Text = "" }
 
-  var rng = random.new(seed)
-  rng.shuffle(edit steps)
-  entries = steps.map(((name, usual, environments, needs)) => {
-    minutes = max(usual + rng.between(-spread, spread), 0)
-    "\{\"name\": \"{name}\", \"minutes\": {minutes}, "
-      + "\"exclusive\": [{quoted(environments)}], \"needs\": [{quoted(needs)}]}"
+// Sixteen jobs whose best first stages look unpromising.
+const tricky_jobs: List<Row> = [
+  Row { name: "s0_0", minutes: 30, environments: "f a" },
+  Row { name: "s0_2", minutes: 29, environments: "c" },
+  Row { name: "s1_0", minutes: 10, environments: "e", needs: "s0_0" },
+  Row { name: "s1_1", minutes: 7, environments: "a" },
+  Row { name: "s1_2", minutes: 10, environments: "f d" },
+  Row { name: "s1_3", minutes: 6, environments: "b c", needs: "s0_0" },
+  Row { name: "s2_0", minutes: 60, environments: "c", needs: "s1_0" },
+  Row { name: "s2_1", minutes: 49, environments: "a e" },
+  Row { name: "s2_2", minutes: 54, environments: "f b" },
+  Row { name: "s2_6", minutes: 45, needs: "s0_2" },
+  Row { name: "s3_0", minutes: 3, environments: "a", needs: "s2_6 s2_0" },
+  Row { name: "s3_4", minutes: 2, environments: "d" },
+  Row { name: "s4_0", minutes: 60, environments: "e b", needs: "s0_0 s3_0" },
+  Row { name: "s4_1", minutes: 36, environments: "a" },
+  Row { name: "s4_3", minutes: 58, environments: "f" },
+  Row { name: "s4_5", minutes: 59 },
+]
+
+// The jobs are given in any order, and each one's duration is changed by up to `spread` minutes.
+pub fn tricky_pipeline(seed: u64, spread: Size) -> Pipeline {
+  var rng = random.new(seed), rows = tricky_jobs
+  rng.shuffle(edit rows)
+  for edit row in rows {
+    row.minutes = max(row.minutes + rng.between(-spread, spread), 0)
+  }
+
+  read_rows(rows)
+}
+
+pub fn tricky_pipeline_in_order(names: Str) -> Pipeline {
+  read_rows(names.words().map(name => {
+    tricky_jobs.first_where(row => row.name == name) else panic("each name is a tricky job's")
+  }))
+}
+
+fn read_rows(rows: [Row]) -> Pipeline {
+  entries = rows.map(row => {
+    "\{\"name\": \"{row.name}\", \"minutes\": {row.minutes}, "
+      + "\"exclusive\": [{quoted(row.environments)}], \"needs\": [{quoted(row.needs)}]}"
   })
 
   source = `{"pipelines": [{"name": "tricky", "jobs": [` + entries.join(", ") + "]}]}"
