@@ -1,3 +1,4 @@
+import ./models { best_possible }
 import ./placement { place_earliest }
 import ./timing
 import ./samples { crowded_pipeline, random_pipeline }
@@ -36,4 +37,11 @@ test "the bound never falls by more than `most_saved`, or than the stage that wa
     saved = most_saved(profiles[at], Minutes(length))
     expect profiles[at].sum() - profiles[at + 1].sum() <= saved and saved <= length
   }
+}
+
+test "the search's lower bound is never above the best possible time" (seed: u64) {
+  steps = crowded_pipeline(seed, 7).steps
+  ready = List.filled_by(steps.size, id => Size(id)).filter(id => steps[id].needs.is_empty())
+  (best, _) = best_possible(steps) else panic("every pipeline has a plan")
+  expect Outlook(steps).profile_left(BitSet(), ready).sum() <= best
 }
