@@ -1,4 +1,9 @@
-import ./samples { report_on, tricky_pipeline_in_order }
+import ./models { best_possible, chosen_total, gets_best_plan, missed_seeds }
+import ./pipeline { Pipeline, Step }
+import ./samples {
+  crowded_pipeline, random_pipeline, report_on, tight_pipeline, tricky_pipeline,
+  tricky_pipeline_in_order,
+}
 
 test "sixteen jobs that compete for environments get their best plan" {
   order = "s1_0 s4_3 s1_2 s4_0 s2_0 s2_1 s4_1 s0_0 s0_2 s3_0 s4_5 s3_4 s2_2 s1_3 s2_6 s1_1"
@@ -56,4 +61,43 @@ test "sixteen jobs that compete for environments get their best plan" {
       s3_0 blocks s4_3, s4_1
 
     """
+}
+
+test "pipelines of sixteen jobs get the best possible time" {
+  set_time_limit(120s)
+  missed = missed_seeds(250, seed => {
+    pipelines = [
+      tight_pipeline(seed, 16),
+      tricky_pipeline(seed, 4),
+      crowded_pipeline(seed, 16),
+      random_pipeline(seed, 16),
+    ]
+
+    pipelines.all(pipeline => best_possible(pipeline.steps)?.0 == chosen_total(pipeline))
+  })
+
+  expect missed == []
+}
+
+test "the order of the input doesn't hide the best plan" (seed: u64) {
+  expect gets_best_plan(tricky_pipeline(seed, 0))
+}
+
+test "a priority that costs nothing doesn't hide the best plan" (seed: u64) {
+  plain = tricky_pipeline(seed, 0)
+  steps =
+    plain.steps.map(step => if step.name == "s0_0" { Step { ..step, priority: 1 } } else { step })
+  expect gets_best_plan(Pipeline("shop", steps))
+}
+
+test "these tight pipelines of 17 to 24 jobs get the best possible time too" {
+  set_time_limit(120s)
+  missed = missed_seeds(200, seed => {
+    pipeline = tight_pipeline(seed, 17 + Size(seed % 8))
+
+    // The first five jobs are a chain, which no plan can be quicker than.
+    chosen_total(pipeline) == pipeline.steps[..5].sum(step => Int(step.minutes))
+  })
+
+  expect missed == []
 }

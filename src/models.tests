@@ -1,6 +1,7 @@
 // Slow models that find a small pipeline's best plan by trying them all, and ways to compare a plan
-// with theirs. They share no code with the search.
+// with theirs. The models share no code with the search.
 import ./pipeline { Pipeline, Step }
+import ./plan { choose_stages }
 import ./timing
 
 // Tries every set of ready steps as the next stage after every set of steps. Each set is a mask of
@@ -112,4 +113,23 @@ fn merits(steps: [Step], starts: [Int], total: Int) -> List<Int> {
 pub fn merits_of(pipeline: Pipeline, stage_of: [Size]) -> List<Int> {
   timeline = timing.in_stages(pipeline.steps, stage_of)
   merits(pipeline.steps, timeline.starts, timeline.total)
+}
+
+// The seeds below `count` whose plans aren't good enough.
+pub fn missed_seeds<E>(count: u64, is_good: fn(u64) -> Bool fails E) -> List<u64> {
+  var missed = List<u64>()
+  for seed in 0..count {
+    if not is_good(seed) { missed.push(seed) }
+  }
+
+  missed
+}
+
+pub fn chosen_total(pipeline: Pipeline) -> Int {
+  timing.in_stages(pipeline.steps, choose_stages(pipeline)).total
+}
+
+// The chosen stages have the least total time, and then the least waiting.
+pub fn gets_best_plan(pipeline: Pipeline) -> Bool {
+  best_possible(pipeline.steps) == time_and_waiting(pipeline, choose_stages(pipeline))
 }

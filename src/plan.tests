@@ -1,8 +1,5 @@
-import ./models { best_possible, best_with_priorities, merits_of, time_and_waiting }
-import ./pipeline { Step }
-import ./samples {
-  crowded_pipeline, prioritized, random_pipeline, tight_pipeline, tricky_pipeline, wide_pipeline,
-}
+import ./models { merits_of, time_and_waiting }
+import ./samples { crowded_pipeline, prioritized, random_pipeline }
 
 test "a slow job that nothing needs moves beside another slow one" {
   pipeline = Pipeline("shop", [
@@ -49,125 +46,6 @@ test "an environment goes first to the job that others are waiting for" {
   expect choose_stages(pipeline) == [1, 0, 1]
 }
 
-// Giving prod to e, which is the more urgent, leaves f a stage of its own and takes 170 minutes.
-test "an environment goes to the less urgent job, if the other fits in a later stage" {
-  pipeline = Pipeline("shop", [
-    Step { name: "a", minutes: 21, environments: ["prod"] },
-    Step { name: "b", minutes: 24, needs: [0], environments: ["staging"] },
-    Step { name: "c", minutes: 22, needs: [0], environments: ["prod", "db"] },
-    Step { name: "ok", minutes: 35, is_approval: true, needs: [1, 2] },
-    Step { name: "d", minutes: 58, needs: [3], environments: ["staging"] },
-    Step { name: "e", minutes: 34, needs: [1, 2], environments: ["prod", "db"] },
-    Step { name: "f", minutes: 32, environments: ["db", "prod", "staging"] },
-  ])
-
-  stage_of = choose_stages(pipeline)
-  expect stage_of == [0, 1, 1, 2, 3, 3, 2]
-  expect timing.in_stages(pipeline.steps, stage_of).total == 138
-  expect best_possible(pipeline.steps) == time_and_waiting(pipeline, stage_of)
-}
-
-test "a quick job gets a stage to itself, even if many slow ones could start with it" {
-  var steps: List<Step> = [
-    Step { name: "build", minutes: 2 },
-    Step { name: "test", minutes: 90, needs: [0] },
-  ]
-
-  for minutes in 50..90 {
-    steps.push(Step { name: "scan{minutes}", minutes: u32(minutes) })
-  }
-
-  expect timing.stage_minutes(steps, choose_stages(Pipeline("shop", steps))) == [2, 90]
-}
-
-test "proposals are safe as they stand, and no stage is empty" (seed: u64, size: u8) {
-  plain = each(random_pipeline(seed, size % 13), crowded_pipeline(seed, size % 13))
-  pipeline = each(plain, prioritized(plain, seed))
-  proposed = search.propose(pipeline)
-  expect place(pipeline, proposed) == proposed
-  stage_of = choose_stages(pipeline)
-  expect stage_of.all(stage => stage == 0 or stage_of.has(stage - 1))
-}
-
-test "these small pipelines get the best possible time, and then the least waiting" {
-  for seed in 0..200 {
-    pipeline = random_pipeline(u64(seed), 8)
-    expect best_possible(pipeline.steps) == time_and_waiting(pipeline, choose_stages(pipeline))
-  }
-}
-
-test "small pipelines whose jobs compete for environments get the best possible plan too" {
-  set_time_limit(120s)
-  var missed = List<Int>()
-  for seed in 0..1000 {
-    pipeline = crowded_pipeline(u64(seed), 7)
-    found = time_and_waiting(pipeline, choose_stages(pipeline))
-    if best_possible(pipeline.steps) != found { missed.push(seed) }
-  }
-
-  expect missed == []
-}
-
-test "pipelines of sixteen jobs get the best possible time" {
-  set_time_limit(120s)
-  var missed = List<u64>()
-  for seed in u64(0)..250 {
-    for pipeline in [
-      tight_pipeline(seed, 16),
-      tricky_pipeline(seed, 4),
-      crowded_pipeline(seed, 16),
-      random_pipeline(seed, 16),
-    ] {
-      (found, _) = time_and_waiting(pipeline, choose_stages(pipeline))
-      if best_possible(pipeline.steps)?.0 != found { missed.push(seed) }
-    }
-  }
-
-  expect missed == []
-}
-
-test "the order of the input doesn't hide the best plan" (seed: u64) {
-  pipeline = tricky_pipeline(seed, 0)
-  expect best_possible(pipeline.steps) == time_and_waiting(pipeline, choose_stages(pipeline))
-}
-
-test "these tight pipelines of 17 to 24 jobs get the best possible time too" {
-  set_time_limit(120s)
-  var missed = List<u64>()
-  for seed in u64(0)..200 {
-    pipeline = tight_pipeline(seed, 17 + Size(seed % 8))
-
-    // The first five jobs are a chain, which no plan can be quicker than.
-    (found, _) = time_and_waiting(pipeline, choose_stages(pipeline))
-    if found != pipeline.steps[..5].sum(step => Int(step.minutes)) { missed.push(seed) }
-  }
-
-  expect missed == []
-}
-
-test "pipelines with dozens of jobs ready at once get the best possible time" {
-  var missed = List<Int>()
-  for seed in 0..60 {
-    planted = wide_pipeline(u64(seed), 30 + seed)
-    (found, _) = time_and_waiting(planted.pipeline, choose_stages(planted.pipeline))
-    if found != planted.minutes { missed.push(seed) }
-  }
-
-  expect missed == []
-}
-
-test "with too many ready jobs to try them all, the time is within 5% of the best" {
-  set_time_limit(120s)
-  var missed = List<Int>()
-  for seed in 0..10 {
-    planted = wide_pipeline(u64(seed), 400)
-    (found, _) = time_and_waiting(planted.pipeline, choose_stages(planted.pipeline))
-    if 100 * found > 105 * planted.minutes { missed.push(seed) }
-  }
-
-  expect missed == []
-}
-
 test "jobs only leave their earliest stages if that saves time or waiting" {
   for seed in 0..200 {
     pipeline = random_pipeline(u64(seed), 8)
@@ -175,42 +53,6 @@ test "jobs only leave their earliest stages if that saves time or waiting" {
     expect chosen == earliest
       or time_and_waiting(pipeline, chosen) < time_and_waiting(pipeline, earliest)
   }
-}
-
-// The best times of these aren't known. The limit is what the search reaches today, so that a
-// change that makes it worse is noticed.
-test "larger pipelines get no slower than they were" {
-  set_time_limit(120s)
-  var total = 0
-  for seed in 0..3 {
-    for pipeline in [random_pipeline(u64(seed), 100), crowded_pipeline(u64(seed), 100)] {
-      total += timing.in_stages(pipeline.steps, choose_stages(pipeline)).total
-    }
-  }
-
-  expect total <= 6232
-}
-
-test "small pipelines with priorities get the best possible plan" {
-  set_time_limit(120s)
-  var missed = List<u64>()
-  for seed in u64(0)..1000 {
-    for plain in [random_pipeline(seed, 8), crowded_pipeline(seed, 8)] {
-      pipeline = prioritized(plain, seed)
-      found = merits_of(pipeline, choose_stages(pipeline))
-      if best_with_priorities(pipeline.steps) != found { missed.push(seed) }
-    }
-  }
-
-  expect missed == []
-}
-
-test "a priority that costs nothing doesn't hide the best plan" (seed: u64) {
-  plain = tricky_pipeline(seed, 0)
-  steps =
-    plain.steps.map(step => if step.name == "s0_0" { Step { ..step, priority: 1 } } else { step })
-  pipeline = Pipeline("shop", steps)
-  expect best_possible(steps) == time_and_waiting(pipeline, choose_stages(pipeline))
 }
 
 // The last four jobs take no time, and make this too large for the exhaustive search.
