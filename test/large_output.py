@@ -1,8 +1,8 @@
 #!/usr/bin/env python3
 """Checks that a large output is saved whole: 1,500 files that cross 1,000 jobs take 134 MB."""
-import json
 import os
-import subprocess
+
+import restage
 
 files = [f"f{number}" for number in range(1, 1501)]
 jobs = [{"name": "build", "minutes": 1, "produces": files}]
@@ -10,13 +10,8 @@ for number in range(1, 1001):
     jobs.append({"name": f"s{number}", "minutes": 1, "needs": [jobs[-1]["name"]]})
 jobs[-1]["files_from"] = ["build"]
 
-with open("in.json", "w") as file:
-    json.dump({"pipelines": [{"name": "big", "jobs": jobs}]}, file)
-printed = subprocess.check_output([os.environ["PROGRAM"], "in.json", "out.json"], text=True)
-
-assert os.path.getsize("out.json") > 130_000_000, "the output is too small"
-with open("out.json", encoding="utf-8") as file:
-    [pipeline] = json.load(file)["pipelines"]
+[pipeline], printed = restage.convert([{"name": "big", "jobs": jobs}])
+assert os.path.getsize(restage.OUTPUT) > 130_000_000, "the output is too small"
 
 stages = pipeline["stages"]
 built = [{"name": name, "from": "build"} for name in files]

@@ -8,6 +8,8 @@ import socket
 import subprocess
 import tempfile
 
+import restage
+
 SOURCE = '{"pipelines": [{"name": "shop", "jobs": [{"name": "build", "minutes": 9}]}]}'
 REFUSAL = "restage: the output would overwrite the report\n"
 HARD_LINK_NOTE = (
@@ -36,9 +38,8 @@ def read(name):
 
 
 def run(source, output, stdout, stderr=subprocess.PIPE):
-    command = [os.environ["PROGRAM"], source, output]
-    done = subprocess.run(command, stdout=stdout, stderr=stderr, text=True, timeout=60)
-    return done.returncode, done.stderr
+    code, _, messages = restage.run(source, output, stdout, stderr)
+    return code, messages
 
 
 TOP = os.getcwd()

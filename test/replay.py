@@ -5,11 +5,10 @@ This covers what the proofs don't: that valid input is accepted, the names of th
 printing the report, and finishing at a size far beyond that of a real pipeline.
 """
 import itertools
-import json
 import math
-import os
 import random
-import subprocess
+
+from restage import convert, steps
 
 FILES = ["app", "log", "docs", 'a "b"\\c', "größe"]
 ENVIRONMENTS = ["staging", "live", "db", "cdn", "queue"]
@@ -95,10 +94,6 @@ def names(entries):
 
 def files(entries):
     return [(entry["from"], entry["name"]) for entry in entries]
-
-
-def steps(stage):
-    return stage["jobs"] + stage["approvals"]
 
 
 def check_stages(old, upstream, stages):
@@ -324,14 +319,6 @@ def check_report(sections, printed):
     expected = [line for title, lines in sections if lines for line in [title, *lines, ""]]
     for line, expected_line in zip(printed.split("\n"), expected, strict=True):
         assert " ".join(line.split()) == expected_line, (line, expected_line)
-
-
-def convert(pipelines):
-    with open("old.json", "w") as file:
-        json.dump({"pipelines": pipelines}, file)
-    printed = subprocess.check_output([os.environ["PROGRAM"], "old.json", "new.json"], timeout=60)
-    with open("new.json", encoding="utf-8") as file:
-        return json.load(file)["pipelines"], printed.decode()
 
 
 def convert_and_check(cases):

@@ -1,8 +1,6 @@
 #!/usr/bin/env python3
 """Retires the one job between 1,500 approvals and 1,500 deployments, which then need them all."""
-import json
-import os
-import subprocess
+import restage
 
 gates = [f"gate{number}" for number in range(1500)]
 deployments = [f"deploy{number}" for number in range(1500)]
@@ -14,16 +12,8 @@ for name in deployments:
 approvals = [{"name": name, "minutes": 10} for name in gates]
 approvals[-1]["needs"] = gates[:1]
 
-with open("in.json", "w") as file:
-    json.dump({"pipelines": [{"name": "wide", "jobs": jobs, "approvals": approvals}]}, file)
-command = [os.environ["PROGRAM"], "in.json", "out.json"]
-printed = subprocess.check_output(command, text=True, timeout=60)
-
-with open("out.json", encoding="utf-8") as file:
-    [pipeline] = json.load(file)["pipelines"]
-
-stages = pipeline["stages"]
-written = [[step["name"] for step in stage["jobs"] + stage["approvals"]] for stage in stages]
+[pipeline], printed = restage.convert([{"name": "wide", "jobs": jobs, "approvals": approvals}])
+written = [[step["name"] for step in restage.steps(stage)] for stage in pipeline["stages"]]
 assert written == [gates[:-1], gates[-1:], *([name] for name in deployments)]
 assert printed.splitlines()[:5] == [
     "Pipeline wide",

@@ -1,5 +1,6 @@
 #!/bin/sh
 # Tests the output and exit codes of the built program, $PROGRAM. It runs in an empty folder.
+# redirects.py covers a report that goes to the output file.
 set -eu
 
 # Runs a command, saves what it prints in the files out and err, and checks its exit code.
@@ -35,15 +36,6 @@ expect_text err 'no such file or folder'
 expect_exit 3 sh -c '"$PROGRAM" old.json unreported.json > /dev/full'
 expect_text err 'the report is incomplete'
 expect_text unreported.json '"stages"'
-
-expect_exit 2 sh -c '"$PROGRAM" old.json both.json > both.json'
-expect_text err 'restage: the output would overwrite the report'
-test ! -s both.json
-
-echo earlier > both.json
-expect_exit 2 sh -c '"$PROGRAM" old.json both.json >> both.json'
-expect_text err 'restage: the output would overwrite the report'
-test "$(cat both.json)" = earlier
 
 expect_exit 0 "$PROGRAM" --help
 expect_text out usage

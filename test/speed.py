@@ -1,30 +1,18 @@
 #!/usr/bin/env python3
 """Checks that large inputs convert in seconds, and that their plans don't pay for it."""
-import json
-import os
 import random
-import resource
-import subprocess
+
+import restage
 
 # This is processor time, since other scripts run beside this one.
 LIMIT_SECONDS = 10
 
 
-def limit_time():
-    resource.setrlimit(resource.RLIMIT_CPU, (LIMIT_SECONDS, LIMIT_SECONDS + 1))
-
-
 def convert(what, pipelines):
     """Takes each pipeline's jobs, and returns each one's stages."""
-    with open("in.json", "w") as file:
-        entries = [{"name": f"p{at}", "jobs": jobs} for at, jobs in enumerate(pipelines)]
-        json.dump({"pipelines": entries}, file)
-    command = [os.environ["PROGRAM"], "in.json", "out.json"]
-    code = subprocess.run(command, stdout=subprocess.DEVNULL, preexec_fn=limit_time).returncode
-    assert code >= 0, f"{what}: stopped by signal {-code}, with a limit of {LIMIT_SECONDS} seconds"
-    assert code == 0, f"{what}: exited with {code}"
-    with open("out.json", encoding="utf-8") as file:
-        return [pipeline["stages"] for pipeline in json.load(file)["pipelines"]]
+    entries = [{"name": f"p{at}", "jobs": jobs} for at, jobs in enumerate(pipelines)]
+    written, _ = restage.convert(entries, what, cpu_seconds=LIMIT_SECONDS)
+    return [pipeline["stages"] for pipeline in written]
 
 
 def total(stages):
