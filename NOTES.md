@@ -29,15 +29,13 @@ A *step* is a job or an approval. It *remains* unless it's a retired job.
 - *Dependency order* is the input's order, jobs before approvals, with each step's needs moved ahead of it. That includes a retired job's needs, so retiring a job doesn't reorder the rest. The steps of a stage are in this order.
 - A step counts as shifted if it isn't in its earliest safe stage. For those stages, steps take turns by rank, and then in dependency order. Each takes the first stage that follows its needs, has its environments free, and isn't before any job whose priority number is below its rank.
 - The chosen plan may have more stages than the fewest possible.
-- A job may be shifted behind an approval that it could have run before, unless priorities forbid it.
 - The jobs with the lowest priority number never start later, in sum, than without priorities. One of them may, and so may those with higher numbers.
 - A dependency by way of retired jobs still counts for ranks, "still behind" and what a failure newly blocks. It brings no files, and doesn't put an approval in a job's own `needs`.
 
 ### The report
 - All times assume enough runners, and that carrying a file takes no time.
-- The old times include waiting for exclusive environments, and ignore priorities. A free environment goes to the job that has been ready longest, and ties go by dependency order. Stages may find a better order, and then the report says "Saved" in place of "Added".
-- A failure used to stop only what depended on it. Now it stops all later stages, while the rest of its own stage finishes. An approval holds up all later stages too.
-- A section is left out if it's empty. The environments in a different order come just after "Schedule", and the jobs that receive no files just after the place of "Files carried".
+- The old times include waiting for exclusive environments, and ignore priorities. A free environment goes to the job that has been ready longest, and ties go by dependency order.
+- The environments in a different order come just after "Schedule", and the jobs that receive no files just after the place of "Files carried".
 - The environments in a different order go by their first use in the schedule, and then by that job's `exclusive`. `was` is the order in which the jobs got the environment, even if jobs of 0 minutes start at the same minute.
 - The jobs that receive no files, and the producers that are named for each, go in the schedule's order.
 - Names are printed as they are, even with commas.

@@ -7,6 +7,7 @@ import ./transfers { File }
 
 const example: [u8] = embed "../example/pipelines.json"
 const example_report: [u8] = embed "../example/report.txt"
+const readme: [u8] = embed "../README.md"
 
 const small = `{"pipelines": [{"name": "shop", "jobs": [`
   + `{"name": "build", "minutes": 9, "produces": ["app"]},`
@@ -63,6 +64,11 @@ test "the example's report is printed" with scenarios {
   with_tool(() => {
     expect run_command("example out") == CommandResult { stdout: example_report.utf8_lossy() }
   })
+}
+
+test "README.md shows the example and its report as they are" {
+  shown = readme.utf8_lossy().replace("\n    ", "\n")
+  expect shown.contains(each(example, example_report).utf8_lossy())
 }
 
 test "one invalid pipeline leaves the output as it was" with scenarios {
