@@ -8,8 +8,8 @@ import ./priorities
 pub type Draft {
   pub readonly placed: BitSet,
   pub readonly stage_of: List<Size>,  // This only has a meaning for the placed steps.
-  ready: List<Size>,  // These are all the ready steps, and the most urgent is first.
-  profile: Profile = [],  // This is of the steps that are left, in the lowest rank that has any.
+  ready: List<Size>,                  // This has all the ready steps, most urgent first.
+  profile: Profile = [],              // This covers what's left of the lowest unfinished rank.
   stages: Size = 0,
   minutes: Int = 0,
   least_total: Int = 0,  // No plan that begins with these stages is quicker than this.
@@ -70,6 +70,7 @@ pub fn Drafter.first_draft(self) -> Draft {
   }
 }
 
+// Copying and then retaining allocates only once, where `filter` would grow its list many times.
 fn Drafter.ready_after(self, placed: BitSet) -> List<Size> {
   var ready = copy @by_urgency
   ready.retain(id => not placed.has(id) and @pipeline.is_ready(id, placed))

@@ -72,6 +72,7 @@ pub fn find_rivals(steps: [Step]) -> List<BitSet> {
   rivals
 }
 
+// Makes each of these jobs a rival of them all.
 fn make_rivals(edit rivals: [BitSet], ids: [Size]) {
   claim every id, set in rivals {
     every other: Size {

@@ -5,7 +5,7 @@
 // profile lists such minimums, longest first.
 import bitset { BitSet }
 import ./environments { find_users }
-import ./pipeline { Step, Minutes }
+import ./pipeline { Minutes, Step, ids_of }
 
 pub type Profile = List<Int>
 
@@ -35,9 +35,7 @@ pub fn Outlook.new(steps: [Step], ignored: BitSet = BitSet()) -> Outlook {
 }
 
 fn longest_first(steps: [Step], groups: [List<Size>]) -> List<User> {
-  var users =
-    List.filled_by(steps.size, id => { User { id, minutes: steps[id].minutes, environments: [] } })
-
+  var users = ids_of(steps).map(id => User { id, minutes: steps[id].minutes, environments: [] })
   for number, ids in groups {
     for id in ids { users[id].environments.push(u32(number)) }
   }
