@@ -70,10 +70,14 @@ pub fn Drafter.first_draft(self) -> Draft {
   }
 }
 
-// Copying and then retaining allocates only once, where `filter` would grow its list many times.
+// This allocates only once, where `filter` would grow its list many times.
 fn Drafter.ready_after(self, placed: BitSet) -> List<Size> {
-  var ready = copy @by_urgency
-  ready.retain(id => not placed.has(id) and @pipeline.is_ready(id, placed))
+  var ready = List<Size>()
+  ready.reserve(@by_urgency.size - placed.count())
+  for id in @by_urgency {
+    if not placed.has(id) and @pipeline.is_ready(id, placed) { ready.push(id) }
+  }
+
   ready
 }
 
